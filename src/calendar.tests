@@ -1,0 +1,63 @@
+const office: Hours = [Shift { from: 9 * 60, to: 12 * 60 }, Shift { from: 13 * 60, to: 17 * 60 }]
+const office_week: Week = [office, office, office, office, office, [], []]
+
+fn day(text: Str) -> Day { clock.parse_day(text) else panic("that's a date") }
+
+fn at(date: Str, hour: Int) -> Time { clock.start_of(day(date)) + hour * 60 }
+
+test "work goes on after lunch, a weekend and a leave" {
+  leave = Absence { first: day("2027-01-11"), last: day("2027-01-12"), reason: "" }
+  calendar = Calendar.new(office_week, [leave], Map())
+  friday = calendar.worked_before(at("2027-01-08", 0))
+  expect calendar.time_of(friday) == at("2027-01-08", 9)
+  expect calendar.time_of(friday + 3 * 60) == at("2027-01-08", 13)
+  expect calendar.time_of(friday + 7 * 60) == at("2027-01-13", 9)
+}
+
+test "a calendar ends with the year 9999" {
+  calendar = Calendar.new(office_week, [], Map())
+  total = calendar.worked_before(end_of_time)
+  expect calendar.time_of(total - 1) == at("9999-12-31", 17) - 1
+  expect calendar.time_of(total) is none
+}
+
+table Pattern | hours: Hours {
+  free        | []
+  lunch_break | office
+  nights      | [Shift { from: 0, to: 120 }, Shift { from: 1380, to: 1440 }]
+  whole_day   | [Shift { from: 0, to: 1440 }]
+}
+
+type Offset = Int where 0 <= it < 12
+
+// The twelve days are at the start of time, in 2027, or at the end of time.
+test "a calendar agrees with asking about each hour" (
+  patterns: [Pattern; 7],
+  leaves: List<(Offset, Offset)>,
+  specials: List<(Offset, Pattern)>,
+) {
+  base = each(0, day("2027-01-06"), clock.day_count - 12)
+  absences = leaves.first_items(4).map(((a, b)) => {
+    Absence { first: base + min(a, b), last: base + max(a, b), reason: "" }
+  })
+
+  var special_days = Map<Day, Hours>()
+  for (offset, pattern) in specials.first_items(3) { special_days[base + offset] = pattern.hours }
+  calendar = Calendar.new(patterns.map(pattern => pattern.hours), absences, special_days)
+
+  var count = calendar.worked_before(clock.start_of(base))
+  for today in base..base + 12 {
+    is_away = absences.any(absence => absence.first <= today <= absence.last)
+    usual: Hours = if is_away { [] } else { patterns[clock.date(today).weekday() - 1].hours }
+    hours = special_days.get(today) else usual
+    for minute in 0..minutes_per_day by 60 {
+      now = clock.start_of(today) + minute
+      if hours.any(shift => shift.from <= minute < shift.to) {
+        expect calendar.time_of(count + 7) == now + 7
+        count += 60
+      }
+
+      expect calendar.worked_before(now + 60) == count
+    }
+  }
+}
