@@ -1,0 +1,58 @@
+// One person's bookings. All positions here are numbers of working minutes in that person's
+// calendar.
+
+// It includes `from` and stops short of `to`.
+pub data Span { from: Int, to: Int } where from < to
+
+pub data Booking { task: Size, span: Span }
+
+pub type Agenda { pub readonly bookings: List<Booking> = [] }
+  // The bookings are in order, and no minute is booked twice.
+  claim every j in 0..@bookings.size {
+    every i in 0..j { @bookings[i].span.to <= @bookings[j].span.from }
+  }
+
+pub fn Agenda.new() -> Agenda { Agenda {} }
+
+// Books a task as early as it fits, without moving anything else, and returns its pieces in order.
+pub fn Agenda.book(
+  edit self,
+  task: Size,
+  earliest: Int,
+  effort: Int,
+  can_split: Bool,
+) -> List<Span> {
+  require effort > 0
+  claim result.sum(piece => piece.to - piece.from) == effort
+  claim result.size >= 1 and (can_split or result.size == 1)
+  claim every piece in result {
+    earliest <= piece.from and @bookings.has(Booking { task, span: piece })
+  }
+
+  claim every booking in old @bookings { @bookings.has(booking) }
+
+  var pieces = List<Span>(), left = effort, from = earliest
+  var next = @first_after(earliest)
+  while left > 0 {
+    invariant left >= 0 and pieces.sum(piece => piece.to - piece.from) + left == effort
+    invariant can_split or (pieces.size == 0 and left == effort) or (pieces.size == 1 and left == 0)
+
+    gap = if next < @bookings.size { @bookings[next].span.from - from } else { left }
+    if gap >= left or (can_split and gap > 0) {
+      piece = Span { from, to: from + min(gap, left) }
+      @bookings.insert(next, Booking { task, span: piece })
+      pieces.push(piece)
+      left -= piece.to - piece.from
+    }
+
+    from = @bookings[next].span.to
+    next += 1
+  }
+
+  pieces
+}
+
+// Returns the position of the first booking that isn't over by this minute.
+fn Agenda.first_after(self, minute: Int) -> Int {
+  @bookings.partition_point(booking => booking.span.to <= minute)
+}
