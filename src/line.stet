@@ -1,0 +1,121 @@
+// One line of a project file: a keyword, and the values after it.
+import ./calendar { Absence, Hours, Shift }
+import ./clock { Day, Time, Weekday }
+
+// What's wrong with a project file, and where.
+pub data Mistake { line_number: Int?, message: Text }
+
+pub data Line { number: Int, keyword: Text, words: List<Text> }
+
+// Splits a file into lines of words, leaving out comments and blank lines. A comma counts as a
+// space.
+pub fn split(contents: [u8]) -> List<Line> {
+  var lines = List<Line>(), number = 0
+  for bytes in (contents.strip_prefix("\u{feff}") else contents).split('\n') {
+    number += 1
+    text = bytes.utf8() else fail Mistake { line_number: number, message: "this line isn't UTF-8" }
+    var words = text.replace(",", " ").words().map(word => copy word)
+    words.truncate(words.find_where(word => word.starts_with("#")) else words.size)
+
+    // Names are printed in the report, where such a character could take over the terminal.
+    if words.any(word => word.char_list().any(c => c.is_unsafe_to_print())) {
+      fail Mistake { line_number: number, message: "this line has a control character" }
+    }
+
+    if words.is_empty() { continue }
+    keyword = words.remove(0)
+    lines.push(Line { number, keyword, words })
+  }
+
+  lines
+}
+
+pub fn Line.mistake(self, message: Str) -> Mistake { Mistake { line_number: @number, message } }
+
+fn Line.expected(self, what: Str, found: Str) -> Mistake {
+  @mistake("expected {what}, but found '{found}'")
+}
+
+pub fn Line.only_word(self, what: Str) -> Text {
+  [word] = @words else fail @mistake("'{@keyword}' takes one word: {what}")
+  word
+}
+
+// Splits off the first word from the rest.
+pub fn Line.first_word(self, what: Str) -> (Str, [Text]) {
+  if @words.is_empty() { fail @mistake("'{@keyword}' needs {what}") }
+  (@words[0], @words[1..])
+}
+
+pub fn Line.day(self, word: Str) -> Day {
+  clock.parse_day(word) else fail @expected("a date such as 2027-01-04", word)
+}
+
+// Reads a date, with the time of day that follows it or else the default.
+pub fn Line.time(self, default_minute: clock.MinuteOfDay) -> Time {
+  (date, rest) = @first_word("a date")
+  start = clock.start_of(@day(date))
+  if rest.is_empty() { return start + default_minute }
+  text = rest.join(" ")
+  start + (clock.parse_minute_of_day(text) else fail @expected("a time such as 14:30", text))
+}
+
+// Reads a date or a range of dates. Any words after that are the reason.
+pub fn Line.absence(self, default_reason: Str) -> Absence {
+  (dates, rest) = @first_word("a date, or a range such as 2027-01-04..2027-01-08")
+  (first_text, last_text) = dates.cut_text("..")
+  first = @day(first_text)
+  last = @day(last_text else first_text)
+  if last < first { fail @mistake("{dates} ends before it begins") }
+
+  // Taking a second date or some hours as the reason would book people when they're away.
+  if rest.first_where(word => is_date_or_shift(word)) is some(extra) {
+    fail @mistake("'{@keyword}' takes one date or one FIRST..LAST range, but found '{extra}' too")
+  }
+
+  Absence { first, last, reason: if rest.is_empty() { default_reason } else { rest.join(" ") } }
+}
+
+fn is_date_or_shift(word: Str) -> Bool {
+  parse_shift(word) is not none
+    or word.split_text("..").any(part => clock.parse_day(part) is not none)
+}
+
+// Reads a weekday, or a range such as mon-fri or sun-thu.
+pub fn Line.weekdays(self, word: Str) -> List<Weekday> {
+  (first_text, last_text) = word.cut('-')
+  (some(first), some(last)) = (find_weekday(first_text), find_weekday(last_text else first_text))
+    else fail @expected("weekdays such as mon or mon-fri", word)
+
+  List.filled_by((last - first + 7) % 7 + 1, offset => (first + offset) % 7)
+}
+
+fn find_weekday(word: Str) -> Int? {
+  clock.weekday_names.find_where(name => name.equals_no_case_ascii(word))
+}
+
+// Reads the shifts of one day, such as 9:00-12:00 13:00-17:00.
+pub fn Line.hours(self, words: [Text]) -> Hours {
+  if words.is_empty() { fail @mistake("'{@keyword}' needs hours such as 9:00-17:00") }
+  var shifts = List<Shift>()
+  for word in words {
+    (from, to) = parse_shift(word) else fail @expected("hours such as 9:00-17:00", word)
+    if to <= from {
+      fail @mistake("{word} has to end after it begins, and by 24:00")
+    }
+
+    shifts.push(Shift { from, to })
+  }
+
+  Hours.of(shifts.sorted_by(shift => shift.from)) else fail @mistake("these hours overlap")
+}
+
+fn parse_shift(word: Str) -> (clock.MinuteOfDay, clock.MinuteOfDay)? {
+  (from, to) = word.cut('-')
+  (try clock.parse_minute_of_day(from), try clock.parse_minute_of_day(try to))
+}
+
+pub fn Line.minutes(self, word: Str) -> clock.Minutes {
+  clock.parse_minutes(word)
+    else fail @expected("a length in whole minutes, such as 7.5h or 1h30m", word)
+}
