@@ -1,0 +1,101 @@
+fn at(date: Str, hour: Int) -> Int {
+  clock.start_of(clock.parse_day(date) else panic("that's a date")) + hour * 60
+}
+
+const sample = """
+  project Garden shed
+  start 2027-01-04
+  holiday 2027-01-06 Epiphany
+
+  milestone done
+    after paint +2d, build
+    deadline 2027-01-15
+  task build
+    who bob
+    effort 7.5h
+    not-before 2027-01-05 13:00
+  task paint
+    who ann
+    effort 90m
+    interruptible
+    after build
+
+  person ann
+  person bob
+    works mon-thu 8:00-12:00 13:00-17:00
+    works sat 10:00-12:00
+    off 2027-01-04..2027-01-05 skiing
+    on 2027-01-05 9:00-10:00
+  """
+
+test "tasks are read, and may name what comes later in the file" {
+  shed = parse(sample)
+  expect shed.title == "Garden shed" and shed.start == at("2027-01-04", 0)
+  expect shed.tasks == [
+    Task {
+      name: "done",
+      prerequisites: [Prerequisite { task: 2, lag: 2880 }, Prerequisite { task: 1, lag: 0 }],
+      deadline: at("2027-01-15", 24),
+    },
+    Task {
+      name: "build",
+      work: Work { person: 1, effort: 450, is_interruptible: false },
+      not_before: at("2027-01-05", 13),
+    },
+    Task {
+      name: "paint",
+      work: Work { person: 0, effort: 90, is_interruptible: true },
+      prerequisites: [Prerequisite { task: 1, lag: 0 }],
+    },
+  ]
+}
+
+test "each person has their own hours, and everyone has the holidays" {
+  hours = parse(sample).people.map(person => List.filled_by(7, day => {
+    person.calendar.worked_between(at("2027-01-04", day * 24), at("2027-01-05", day * 24)) / 60
+  }))
+
+  expect hours == [[8, 8, 0, 8, 8, 0, 0], [0, 1, 0, 8, 0, 2, 0]]
+}
+
+// Adds lines from line 6 on, with a ; between them, to a valid file that ends inside task a.
+fn mistake_in(lines: Str) -> Text {
+  text = "start 2027-01-04;person ann;task a;who ann;effort 1h;{lines}".replace(";", "\n")
+  _ = parse(text) catch mistake { return "{mistake.line_number else 0}: {mistake.message}" }
+  "no mistake"
+}
+
+test "a mistake is reported with its line" {
+  expect mistake_in("") == "no mistake"
+  expect mistake_in("effort 2h") == "6: 'effort' was already given on line 5"
+  expect mistake_in("milestone a") == "6: 'a' is already defined on line 3"
+  expect mistake_in("person ann") == "6: 'ann' is already defined on line 2"
+  expect mistake_in("task write docs") == "6: 'task' takes one word: a name"
+  expect mistake_in("milestone +1") == "6: a task's name can't begin with +"
+  expect mistake_in("task b") == "6: 'b' needs a 'who' line"
+  expect mistake_in("task b;who ann") == "6: 'b' needs an 'effort' line"
+  expect mistake_in("task b;who bob") == "7: there's no person named 'bob'"
+  expect mistake_in("task b;who ann;effort 2d")
+    == "8: give effort in hours, since working days differ in length"
+  expect mistake_in("task b;who ann;effort 0h")
+    == "8: a task needs some effort, or else make it a milestone"
+  expect mistake_in("interruptible no") == "6: 'interruptible' takes nothing after it"
+  expect mistake_in("after b") == "6: there's no task named 'b'"
+  expect mistake_in("after") == "6: 'after' needs the name of a task"
+  expect mistake_in("milestone m;after a +1d +2d") == "7: +2d has to follow the name of a task"
+  expect mistake_in("milestone m;who ann")
+    == "7: 'who' means nothing for a milestone, where the choices are: not-before, deadline, after"
+  expect mistake_in("person bob;works mon-fri 9:00-17:00;works fri 9:00-12:00")
+    == "8: bob already has hours for Fri"
+  expect mistake_in("person bob;on 2027-01-09 9:00-17:00;on 2027-01-09 9:00-12:00")
+    == "8: bob already has hours for 2027-01-09"
+}
+
+test "a cycle is spelled out" {
+  expect mistake_in("after a") == "3: these tasks wait for each other: a after a"
+  expect mistake_in("after b;milestone b;after c;milestone c;after b")
+    == "7: these tasks wait for each other: b after c after b"
+}
+
+expect parse("") fails Mistake { line_number: none, .. }
+expect parse("start 2027-01-04") fails Mistake { message: "the file needs at least one task", .. }
