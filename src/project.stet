@@ -29,3 +29,25 @@ pub fn dependency_graph(tasks: [Task]) -> graph.Graph {
     for prerequisite in task.prerequisites { edges.add(prerequisite.task) }
   })
 }
+
+// The task couldn't be finished before the calendar ends, with the year 9999.
+pub data OutOfTime { task: Size }
+
+// The earliest that a task may start, whoever is free, and what sets that time.
+pub data Ready { at: Time, hold: Hold }
+pub type Hold = project_start | not_before | prerequisite(Prerequisite)
+
+// `finishes` has the finish of each of the task's prerequisites, in the same order. In a tie, the
+// hold is the first prerequisite, since the chain behind the finish date can go on from there.
+pub fn Project.ready(self, task: Size, finishes: [Time]) -> Ready {
+  var ready = Ready { at: @start, hold: :project_start }
+  if @tasks[task].not_before is some(at) and at > ready.at { ready = Ready { at, hold: :not_before } }
+  for position, prerequisite in @tasks[task].prerequisites {
+    at = Time.of(finishes[position] + prerequisite.lag) else fail OutOfTime { task }
+    if at > ready.at or (at == ready.at and ready.hold is not :prerequisite(_)) {
+      ready = Ready { at, hold: :prerequisite(prerequisite) }
+    }
+  }
+
+  ready
+}
