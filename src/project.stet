@@ -24,10 +24,16 @@ pub data Work { person: Size, effort: Effort, is_interruptible: Bool }
 pub data Prerequisite { task: Size, lag: Minutes }
 
 // Returns a graph with an edge from each task to each of its prerequisites.
-pub fn dependency_graph(tasks: [Task]) -> graph.Graph {
-  graph.Graph.of(tasks, (edges, task) => {
+pub fn Project.dependency_graph(self) -> graph.Graph {
+  graph.Graph.of(@tasks, (edges, task) => {
     for prerequisite in task.prerequisites { edges.add(prerequisite.task) }
   })
+}
+
+// Returns the tasks, with each one after its prerequisites.
+pub fn Project.dependency_order(self) -> List<Size> {
+  order = @dependency_graph().reverse_toposort() catch _ { panic("a file with a cycle is refused") }
+  order.map(task => Size(task))
 }
 
 // The task couldn't be finished before the calendar ends, with the year 9999.

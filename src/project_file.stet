@@ -40,8 +40,9 @@ pub fn parse(contents: [u8]) -> Project {
   people = person_sections.map(section => parse_person(section, holidays))
   tasks = task_sections.map(section => parse_task(section, person_names, task_names))
   if tasks.is_empty() { fail missing("at least one task") }
-  check_for_cycle(tasks, task_sections)
-  Project { title, start, people, tasks }
+  project = Project { title, start, people, tasks }
+  check_for_cycle(project, task_sections)
+  project
 }
 
 fn missing(what: Str) -> Mistake {
@@ -183,10 +184,10 @@ fn parse_prerequisites(line: Line, tasks: Names) -> List<Prerequisite> {
   prerequisites
 }
 
-fn check_for_cycle(tasks: [Task], sections: [Section]) {
-  _ = project.dependency_graph(tasks).reverse_toposort() catch graph.Cycle(cycle) {
+fn check_for_cycle(project: Project, sections: [Section]) {
+  _ = project.dependency_graph().reverse_toposort() catch graph.Cycle(cycle) {
     first = cycle.nodes[0]
-    names = (cycle.nodes + [first]).map(node => tasks[node].name).join(" after ")
+    names = (cycle.nodes + [first]).map(node => project.tasks[node].name).join(" after ")
     fail sections[first].head.mistake("these tasks wait for each other: {names}")
   }
 }
