@@ -47,7 +47,10 @@ pub type Hold = project_start | not_before | prerequisite(Prerequisite)
 // hold is the first prerequisite, since the chain behind the finish date can go on from there.
 pub fn Project.ready(self, task: Size, finishes: [Time]) -> Ready {
   var ready = Ready { at: @start, hold: :project_start }
-  if @tasks[task].not_before is some(at) and at > ready.at { ready = Ready { at, hold: :not_before } }
+  if @tasks[task].not_before is some(at) and at > ready.at {
+    ready = Ready { at, hold: :not_before }
+  }
+
   for position, prerequisite in @tasks[task].prerequisites {
     at = Time.of(finishes[position] + prerequisite.lag) else fail OutOfTime { task }
     if at > ready.at or (at == ready.at and ready.hold is not :prerequisite(_)) {

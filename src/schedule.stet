@@ -64,11 +64,16 @@ pub fn Schedule.place(edit self, task: Size) {
   @placed_count += 1
 }
 
+fn Schedule.tasks(self) -> List<Size> { List<Size>.filled_by(@placements.size, task => task) }
+
+pub fn Schedule.tasks_by_start(self) -> List<Size> {
+  @tasks().sorted_by(task => (@placement(task).start, @placement(task).finish))
+}
+
 // Returns the task that finishes last. In a tie it's the one that was placed last, which can't be a
 // prerequisite of the others.
 pub fn Schedule.last_task(self) -> Size {
-  tasks = List.filled_by(@placements.size, task => task)
-  tasks.max_by(task => (@placement(task).finish, @placement(task).turn))
+  @tasks().max_by(task => (@placement(task).finish, @placement(task).turn))
     else panic("a project has at least one task")
 }
 
@@ -82,5 +87,5 @@ pub fn Schedule.lateness(self, task: Size) -> Minutes? {
 }
 
 pub fn Schedule.late_tasks(self) -> List<Size> {
-  List<Size>.filled_by(@placements.size, task => task).filter(task => @lateness(task) is not none)
+  @tasks().filter(task => @lateness(task) is not none)
 }

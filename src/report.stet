@@ -1,0 +1,67 @@
+// The text that the command prints.
+import unicode
+import ./clock
+import ./leveling { Leveled }
+import ./schedule { Schedule }
+
+pub fn full(leveled: Leveled) -> Text {
+  [summary(leveled), task_table(leveled.schedule)].join("\n")
+}
+
+fn summary(leveled: Leveled) -> Text {
+  schedule = leveled.schedule
+  var text = ""
+  if schedule.project.title is some(title) { text.add("{title}\n") }
+  text.add("Finishes {time_text(schedule, schedule.finish())}.\n")
+  if leveled.draft_finish < schedule.finish() {
+    text.add(
+      "If people could be overbooked, it would finish {clock.end_text(leveled.draft_finish)}.\n"
+    )
+  }
+
+  late = schedule.late_tasks()
+  if not late.is_empty() {
+    names = late.map(task => schedule.project.tasks[task].name[..]).join(", ")
+    text.add("Misses {late.size.with_noun("deadline", "deadlines")}: {names}.\n")
+  }
+
+  text
+}
+
+fn task_table(schedule: Schedule) -> Text {
+  var rows: List<List<Text>> = [["Task", "Who", "Effort", "Start", "Finish", "Deadline"]]
+  for task in schedule.tasks_by_start() {
+    stated = schedule.project.tasks[task]
+    var row: List<Text> = [
+      stated.name,
+      "",
+      "",
+      "",
+      time_text(schedule, schedule.placement(task).finish),
+    ]
+    if stated.work is some(work) {
+      row[1] = schedule.project.people[work.person].name
+      row[2] = clock.hours_text(work.effort)
+      row[3] = clock.start_text(schedule.placement(task).start)
+    }
+
+    if stated.deadline is some(deadline) {
+      verdict: Text = if schedule.lateness(task) is some(late) {
+        "MISSED by {clock.elapsed_text(late)}"
+      } else {
+        "met"
+      }
+
+      row.push("{clock.end_text(deadline)} {verdict}")
+    }
+
+    rows.push(row)
+  }
+
+  unicode.format_table(rows, [:left, :left, :right])
+}
+
+// A milestone may be reached as the project starts, which shouldn't show as the day before.
+fn time_text(schedule: Schedule, finish: clock.Time) -> Text {
+  if finish == schedule.project.start { clock.start_text(finish) } else { clock.end_text(finish) }
+}
