@@ -4,16 +4,42 @@ import ./clock { Time }
 import ./project { OutOfTime, Project }
 import ./schedule { Schedule }
 
+// Which task goes first. Least room is the usual rule, but it can put a short task behind a long
+// one that uses up all its room, and it values the finish date as highly as a deadline. The other
+// two rules make up for that.
+pub type Rule = least_room | soonest_due | deadlines_first
+
 pub data Leveled {
   schedule: Schedule,
+  rule: Rule,
   draft_finish: Time,  // The finish if people could do any number of things at once.
 }
 
+// Tries each rule, and keeps the first schedule that no other one beats.
 pub fn level(project: Project) -> Leveled {
   order = project.dependency_order()
   draft_finish = draft_finish_of(project, order)
-  due = due_times(project, order, draft_finish)
-  Leveled { schedule: place_all(project, due), draft_finish }
+  var best: Leveled? = none, first_failure: OutOfTime? = none
+  for rule in Rule.all {
+    horizon = if rule is :deadlines_first { clock.end_of_time } else { draft_finish }
+    schedule = place_all(project, rule, due_times(project, order, horizon)) catch failure {
+      // Someone who leaves for good may still get through their tasks in another order.
+      first_failure = first_failure else failure
+      continue
+    }
+
+    if best is some(so_far) and harm(so_far.schedule) <= harm(schedule) { continue }
+    best = Leveled { schedule, rule, draft_finish }
+  }
+
+  best else fail (first_failure else panic("each rule gives a schedule or a failure"))
+}
+
+// Returns what's bad about a schedule, worst first: missed deadlines, their lateness, and the
+// finish.
+fn harm(schedule: Schedule) -> (Int, Int, Int) {
+  lateness = schedule.late_tasks().filter_map(task => schedule.lateness(task))
+  (lateness.size, lateness.sum(minutes => Int(minutes)), schedule.finish())
 }
 
 fn draft_finish_of(project: Project, order: [Size]) -> Time {
@@ -57,21 +83,24 @@ fn latest_start(project: Project, task: Size, due: Time) -> Time {
 // last part is the task, so the order of the file settles a tie.
 type Priority = (Int, Int, Size)
 
-fn priority(schedule: Schedule, task: Size, due: Time) -> Priority {
+fn priority(schedule: Schedule, rule: Rule, task: Size, due: Time) -> Priority {
   // A milestone takes nobody's time, and placing it at once lets the tasks behind it compete.
   work = schedule.project.tasks[task].work else return (Int.min_value(), 0, task)
   calendar = schedule.project.people[work.person].calendar
   room = calendar.worked_between(schedule.ready(task).at, due) - work.effort
-  (room, due, task)
+  match rule {
+    :least_room => (room, due, task)
+    :soonest_due | :deadlines_first => (due, room, task)
+  }
 }
 
-fn place_all(project: Project, due: [Time]) -> Schedule {
+fn place_all(project: Project, rule: Rule, due: [Time]) -> Schedule {
   followers = project.dependency_graph().reversed()
   var schedule = Schedule.new(project), candidates = Heap<Priority>()
   var unplaced_before: List<Int> = project.tasks.map(task => task.prerequisites.size)
   for task, count in unplaced_before {
     if count == 0 {
-      candidates.push(priority(schedule, task, due[task]), (a, b) => a < b)
+      candidates.push(priority(schedule, rule, task, due[task]), (a, b) => a < b)
     }
   }
 
@@ -80,7 +109,7 @@ fn place_all(project: Project, due: [Time]) -> Schedule {
     for follower in followers.successors(task) {
       unplaced_before[follower] -= 1
       if unplaced_before[follower] == 0 {
-        candidates.push(priority(schedule, follower, due[follower]), (a, b) => a < b)
+        candidates.push(priority(schedule, rule, follower, due[follower]), (a, b) => a < b)
       }
     }
   }

@@ -47,3 +47,43 @@ test "a deadline may be long past" {
   expect leveled_times("milestone m;task a;who ann;effort 8h;after m +1d;deadline 0000-01-01")[1]
     == "a Tue 05 09:00 to Tue 05 17:00"
 }
+
+test "least room first is kept when another rule would only do as well" {
+  leveled = level(project_of("""
+    task quick;who ann;effort 1h;deadline 2027-01-06
+    task long;who ann;effort 20h;deadline 2027-01-07
+    task other;who bob;effort 40h
+    """))
+  expect leveled.rule == :least_room
+  expect times(leveled.schedule)[0] == "quick Wed 06 13:00 to Wed 06 14:00"
+}
+
+test "a short task isn't put behind a long one that would use up its room" {
+  leveled = level(project_of("""
+    task long;who ann;effort 40h
+    task brief;who ann;effort 1h
+    task follow-up;who bob;effort 32h;after brief
+    """))
+  expect leveled.rule == :soonest_due
+  expect times(leveled.schedule)[0] == "long Mon 04 10:00 to Mon 11 10:00"
+}
+
+test "a deadline counts for more than the finish date" {
+  leveled = level(project_of("""
+    task a;who ann;effort 8h
+    task b;who bob;effort 40h;after a
+    task promised;who ann;effort 8h;deadline 2027-01-05 12:00
+    """))
+  expect leveled.rule == :deadlines_first and leveled.schedule.late_tasks() == []
+}
+
+test "a project is refused only if no rule can finish it" {
+  tasks = """
+    off 2027-01-06..9999-12-31
+    task fixed;who ann;effort 4h;not-before 2027-01-04 15:00
+    task wait;who bob;effort 24h;after fixed
+    task whole;who ann;effort 8h;deadline 2027-01-05 10:00
+    """
+  expect level(project_of(tasks)).rule == :soonest_due
+  expect level(project_of("{tasks};task more;who ann;effort 5h")) fails OutOfTime { .. }
+}

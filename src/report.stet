@@ -19,6 +19,7 @@ fn summary(leveled: Leveled) -> Text {
     )
   }
 
+  if rule_note(leveled.rule) is some(note) { text.add("{note}\n") }
   late = schedule.late_tasks()
   if not late.is_empty() {
     names = late.map(task => schedule.project.tasks[task].name[..]).join(", ")
@@ -26,6 +27,12 @@ fn summary(leveled: Leveled) -> Text {
   }
 
   text
+}
+
+table rule_note(rule: leveling.Rule) -> Str? {
+  :least_room      => none
+  :soonest_due     => "Tasks that are due soonest went first, which did better than least room first."
+  :deadlines_first => "Work toward deadlines went first, which did better than least room first."
 }
 
 fn task_table(schedule: Schedule) -> Text {
