@@ -86,6 +86,14 @@ pub fn Calendar.time_of(self, minute: Int, from: Time = 0) -> Time? {
   low
 }
 
+pub fn Calendar.hours_on(self, day: Day) -> Hours {
+  match @periods[@period_at(clock.start_of(day))].rule {
+    :usual => @week[clock.weekday(day)]
+    :off(_) => []
+    :special(hours) => hours
+  }
+}
+
 fn Calendar.period_at(self, at: Time) -> Int {
   @periods.partition_point(period => clock.start_of(period.first) <= at) - 1
 }

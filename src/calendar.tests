@@ -50,6 +50,7 @@ test "a calendar agrees with asking about each hour" (
     is_away = absences.any(absence => absence.first <= today <= absence.last)
     usual: Hours = if is_away { [] } else { patterns[clock.date(today).weekday() - 1].hours }
     hours = special_days.get(today) else usual
+    expect calendar.hours_on(today) == hours
     for minute in 0..minutes_per_day by 60 {
       now = clock.start_of(today) + minute
       if hours.any(shift => shift.from <= minute < shift.to) {

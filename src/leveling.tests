@@ -1,3 +1,4 @@
+import ./generated { Plan, printed_slots }
 import ./samples { project_of, short, times }
 
 fn leveled_times(lines: Str) -> List<Text> { times(level(project_of(lines)).schedule) }
@@ -86,4 +87,26 @@ test "a project is refused only if no rule can finish it" {
     """
   expect level(project_of(tasks)).rule == :soonest_due
   expect level(project_of("{tasks};task more;who ann;effort 5h")) fails OutOfTime { .. }
+}
+
+test "the printed bookings keep to hours, efforts and prerequisites" (plan: Plan) {
+  schedule = plan.level()
+  slots = printed_slots(schedule)
+  expect slots.all(slot => plan.is_working(slot.person, slot.hour))
+  expect Set.of(slots.map(slot => (slot.person, slot.hour))).size == slots.size
+
+  for task, draft in plan.tasks() {
+    (start, finish) = plan.extent(slots, task)
+    placement = schedule.placement(task)
+    expect placement.start == schedule.project.start + start * 60
+    expect placement.finish == schedule.project.start + finish * 60
+    expect start >= plan.ready(slots, task)
+
+    (person, hours, is_interruptible) = draft.work else continue
+    own = slots.filter(slot => slot.task == task)
+    expect own.size == hours and own.all(slot => slot.person == person)
+    is_split =
+      slots.any(slot => slot.person == person and slot.task != task and start <= slot.hour < finish)
+    expect is_interruptible or not is_split
+  }
 }

@@ -1,9 +1,10 @@
-// level [FILE]
+// level [OPTIONS] [FILE]
 //
 // Reads a project, shifts its tasks until nobody is overbooked, and prints the schedule.
 import cli
 import io
 import system
+import ./daily
 import ./leveling
 import ./line { Mistake }
 import ./project { OutOfTime }
@@ -12,7 +13,10 @@ import ./report
 
 // Shifts and splits a project's tasks until nobody is overbooked, and shows what fixes the finish
 // date. With no FILE, it reads standard input. Exits with 1 if a deadline is missed.
-data Options { file: cli.FileOrDash? }
+data Options {
+  file: cli.FileOrDash?,
+  daily: Bool,  // list each person's bookings day by day, in place of the report
+}
 
 Options is cli.Cli { file as "FILE" }
 
@@ -37,7 +41,8 @@ fn run(options: Options) -> Outcome {
     fail bad_input("'{project.tasks[task].name}' can't be finished by the end of the year 9999")
   }
 
-  io.with_stdout(print => print(report.full(leveled))) catch e {
+  output = if options.daily { daily.bookings(leveled.schedule) } else { report.full(leveled) }
+  io.with_stdout(print => print(output)) catch e {
     fail Failure { outcome: :lost_output, message: "the output is incomplete: {e.text()}" }
   }
 
