@@ -53,6 +53,6 @@ pub fn Agenda.book(
 }
 
 // Returns the position of the first booking that isn't over by this minute.
-fn Agenda.first_after(self, minute: Int) -> Int {
+pub fn Agenda.first_after(self, minute: Int) -> Int {
   @bookings.partition_point(booking => booking.span.to <= minute)
 }

@@ -1,0 +1,86 @@
+import ./generated { Plan, Slot, printed_slots }
+import ./samples { in_file_order }
+
+fn activities(lines: Str, task: Size) -> List<Activity> {
+  of_task(in_file_order(lines), task).map(stretch => stretch.activity)
+}
+
+test "the prerequisite that's named is the one that lets go last" {
+  tasks = "task a;who ann;effort 1h;task b;who bob;effort 4h;milestone m"
+  expect activities("{tasks};after a, b", 2) == [:prerequisite(1)]
+  expect activities("{tasks};after a +5h, b", 2) == [:prerequisite(0), :lag(0)]
+  expect activities("{tasks};after a, b;not-before 2027-01-05", 2) == [:not_before]
+}
+
+test "a task that only filled a gap afterward isn't blamed" {
+  tasks = """
+    task meeting;who ann;effort 2h;not-before 2027-01-04 12:00
+    task a;who ann;effort 4h
+    task filler;who ann;effort 3h
+    """
+  expect activities(tasks, 1) == [:off_hours, :too_short(180, 0), :busy([0]), :working(240)]
+}
+
+test "a split task names what interrupts it, and is itself named once" {
+  tasks = """
+    task meeting;who ann;effort 2h;not-before 2027-01-04 12:00
+    task a;who ann;effort 4h;interruptible
+    task b;who ann;effort 1h
+    """
+  expect activities(tasks, 1) == [:off_hours, :working(180), :busy([0]), :working(60)]
+  expect activities(tasks, 2) == [:off_hours, :busy([0, 1]), :working(60)]
+}
+
+test "every hour before a task's finish has a cause, and that cause is true" (plan: Plan) {
+  schedule = plan.level()
+  slots = printed_slots(schedule)
+  for task in 0..plan.tasks().size {
+    var now = 0
+    for stretch in of_task(schedule, task) {
+      expect stretch.from == schedule.project.start + now * 60 and stretch.to % 60 == 0
+      end = (stretch.to - schedule.project.start) / 60
+      expect is_true(plan, slots, task, now, end, stretch.activity)
+      now = end
+    }
+
+    expect now == plan.extent(slots, task).1
+  }
+}
+
+// Judges what's said of the hours from `from` to `to`, by the plan and the printed bookings alone.
+fn is_true(plan: Plan, slots: [Slot], task: Int, from: Int, to: Int, activity: Activity) -> Bool {
+  ready = plan.ready(slots, task)
+  lets_go_last = plan.prerequisites(task)
+    .filter(((before, lag)) => plan.extent(slots, before).1 + lag == ready)
+    .map(((before, _)) => before)
+
+  match activity {
+    :prerequisite(before) => return lets_go_last.has(before) and to == plan.extent(slots, before).1
+    :lag(before) =>
+      return lets_go_last.has(before) and from == plan.extent(slots, before).1 and to == ready
+    :not_before => return to == ready and plan.tasks()[task].not_before == to / 24
+    else => if from < ready { return false }
+  }
+
+  (person, effort, is_interruptible) = plan.tasks()[task].work else return false
+  hours = List.filled_by(to - from, n => from + n).filter(hour => plan.is_working(person, hour))
+  booked =
+    slots.filter(slot => slot.person == person and from <= slot.hour < to).map(slot => slot.task)
+  match activity {
+    :off_hours => hours.is_empty()
+    :working(minutes) => minutes == hours.size * 60 and booked == List.filled(hours.size, task)
+    :busy(tasks) => booked.size == hours.size
+      and not tasks.has(task)
+      and Set.of(booked) == Set.of(tasks.map(other => Int(other)))
+      and booked.last() == Int(tasks[tasks.size - 1])
+    :too_short(gap, next) => {
+      var after = to
+      while not plan.is_working(person, after) { after += 1 }
+      gap == hours.size * 60
+        and hours.size < effort
+        and not is_interruptible
+        and plan.extent(slots, next).0 == after
+    }
+    else => false
+  }
+}
