@@ -15,6 +15,9 @@ pub type Week = List<Hours> where it.size == 7
 // A holiday or a leave. It includes its last day.
 pub data Absence { first: Day, last: Day, reason: Text } where first <= last
 
+// A reason why a person has less time than in a usual week.
+pub type Loss = absence(Absence) | special_day(Day)
+
 // A run of days that follow one rule. It lasts until the next period begins.
 type Period { first: Day, rule: Rule, worked_before: Int }
 type Rule = usual | off(Absence) | special(Hours)
@@ -92,6 +95,32 @@ pub fn Calendar.hours_on(self, day: Day) -> Hours {
     :off(_) => []
     :special(hours) => hours
   }
+}
+
+// Returns what takes usual working time away between two times. A holiday on a free day takes none.
+pub fn Calendar.losses(self, from: Time, to: Time) -> List<Loss> {
+  var losses = List<Loss>()
+  for position in @period_at(from)..=@period_at(to) {
+    period = @periods[position]
+    loss: Loss = match period.rule {
+      :usual => continue
+      :off(absence) => :absence(absence)
+      :special(_) => :special_day(period.first)
+    }
+
+    start = max(from, clock.start_of(period.first))
+    end = if @periods.get(position + 1) is some(next) {
+      min(to, clock.start_of(next.first))
+    } else {
+      to
+    }
+
+    if @worked_between(start, end) < @usual_before(end) - @usual_before(start) {
+      losses.push_unique(loss)
+    }
+  }
+
+  losses
 }
 
 fn Calendar.period_at(self, at: Time) -> Int {

@@ -21,6 +21,18 @@ test "a calendar ends with the year 9999" {
   expect calendar.time_of(total) is none
 }
 
+test "only what takes working time away is a loss" {
+  saturday = Absence { first: day("2027-01-09"), last: day("2027-01-09"), reason: "fair" }
+  leave = Absence { first: day("2027-01-11"), last: day("2027-01-13"), reason: "skiing" }
+  morning: Hours = [Shift { from: 9 * 60, to: 12 * 60 }]
+  special_days =
+    Map<Day, Hours>.of_pairs([(day("2027-01-10"), morning), (day("2027-01-12"), morning)])
+  calendar = Calendar.new(office_week, [leave, saturday], special_days)
+  expect calendar.losses(at("2027-01-08", 0), at("2027-01-11", 9)) == []
+  expect calendar.losses(at("2027-01-12", 9), at("2027-01-12", 12)) == []
+  expect calendar.losses(0, end_of_time) == [:absence(leave), :special_day(day("2027-01-12"))]
+}
+
 table Pattern | hours: Hours {
   free        | []
   lunch_break | office

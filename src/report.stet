@@ -1,11 +1,14 @@
 // The text that the command prints.
 import unicode
 import ./clock
+import ./explanation
 import ./leveling { Leveled }
 import ./schedule { Schedule }
 
 pub fn full(leveled: Leveled) -> Text {
-  [summary(leveled), task_table(leveled.schedule)].join("\n")
+  schedule = leveled.schedule
+  sections = [summary(leveled), task_table(schedule), explanation.delays(schedule)]
+  sections.filter(section => not section.is_empty()).join("\n")
 }
 
 fn summary(leveled: Leveled) -> Text {

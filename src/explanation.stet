@@ -1,0 +1,98 @@
+// Puts the waits in a schedule into words.
+import ./calendar { Loss }
+import ./clock
+import ./project { Person }
+import ./schedule { Schedule }
+import ./timeline { Stretch }
+
+// With one person's hundreds of tasks, naming all those ahead of each one would bury the report.
+const names_per_delay = 5
+
+// Lists each task that waits for something, with its waits. It's empty if no task does.
+pub fn delays(schedule: Schedule) -> Text {
+  var text = ""
+  for task in schedule.tasks_by_start() {
+    stretches = timeline.of_task(schedule, task)
+      .filter(stretch => not is_short_break(schedule, task, stretch))
+    if stretches.all(stretch => is_plain_work(schedule, task, stretch)) { continue }
+    text.add("  {label(schedule, task)}\n")
+    for stretch in stretches { text.add(line(schedule, task, stretch, names_per_delay)) }
+  }
+
+  if text.is_empty() { text } else { "Delays\n{text}" }
+}
+
+// A usual night or lunch break isn't worth a line in the list of delays.
+fn is_short_break(schedule: Schedule, task: Size, stretch: Stretch) -> Bool {
+  stretch.activity is :off_hours
+    and stretch.to - stretch.from < clock.minutes_per_day
+    and losses(schedule, task, stretch).is_empty()
+}
+
+fn is_plain_work(schedule: Schedule, task: Size, stretch: Stretch) -> Bool {
+  stretch.activity is :working(_) and losses(schedule, task, stretch).is_empty()
+}
+
+fn person_of(schedule: Schedule, task: Size) -> read Person {
+  work = schedule.project.tasks[task].work else panic("a milestone waits for no person")
+  schedule.project.people[work.person]
+}
+
+fn name(schedule: Schedule, task: Size) -> Str { schedule.project.tasks[task].name }
+
+fn label(schedule: Schedule, task: Size) -> Text {
+  is_milestone = schedule.project.tasks[task].work is none
+  "{name(schedule, task)} ({if is_milestone { "milestone" } else { person_of(schedule, task).name[..] }})"
+}
+
+fn line(schedule: Schedule, task: Size, stretch: Stretch, max_names: Int) -> Text {
+  var text = "    {clock.start_text(stretch.from)} to {clock.end_text(stretch.to)}  "
+  text.add(activity_text(schedule, task, stretch, max_names))
+  lost = losses(schedule, task, stretch).map(loss => loss_text(loss)).join("; ")
+  if stretch.activity is :off_hours {
+    text.add(if lost.is_empty() { ": outside working hours" } else { ": {lost}" })
+  } else if not lost.is_empty() {
+    text.add("; stretched by {person_of(schedule, task).name}'s calendar: {lost}")
+  }
+
+  "{text}\n"
+}
+
+fn activity_text(schedule: Schedule, task: Size, stretch: Stretch, max_names: Int) -> Text {
+  match stretch.activity {
+    :prerequisite(before) => "waits for {label(schedule, before)} to finish"
+    :lag(before) => "waits out the {clock.elapsed_text(stretch.to - stretch.from)} lag after {name(schedule, before)}"
+    :not_before => "waits for its not-before date"
+    :off_hours => "waits for {person_of(schedule, task).name}'s calendar"
+    :busy(tasks) => "waits for {person_of(schedule, task).name}, who is busy with {names(schedule, tasks, max_names)}"
+    :too_short(gap, next) => {
+      who = person_of(schedule, task).name
+      "can't be split, and {who} has only {clock.hours_text(gap)} before {name(schedule, next)}"
+    }
+    :working(minutes) => "gets {clock.hours_text(minutes)} of work"
+  }
+}
+
+// The last task is always named, since its finish is what ends the wait.
+fn names(schedule: Schedule, tasks: [Size], max_names: Int) -> Text {
+  last = name(schedule, tasks[tasks.size - 1])
+  if tasks.size == 1 { return last }
+  shown = if tasks.size <= max_names { tasks.size - 1 } else { max_names - 2 }
+  var first = tasks[..shown].map(task => name(schedule, task)).join(", ")
+  if tasks.size > max_names { first.add(", {tasks.size - 1 - shown} others") }
+  "{first} and {last}"
+}
+
+// The person's days off count only once the task is ready for them.
+fn losses(schedule: Schedule, task: Size, stretch: Stretch) -> List<Loss> {
+  if stretch.from < schedule.placement(task).ready.at { return [] }
+  person_of(schedule, task).calendar.losses(stretch.from, stretch.to)
+}
+
+fn loss_text(loss: Loss) -> Text {
+  match loss {
+    :absence(away) if away.first == away.last => "{away.reason} {clock.date(away.first)}"
+    :absence(away) => "{away.reason} {clock.date(away.first)}..{clock.date(away.last)}"
+    :special_day(day) => "special hours {clock.date(day)}"
+  }
+}

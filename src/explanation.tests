@@ -1,0 +1,40 @@
+import ./samples { in_file_order, short }
+
+test "usual breaks in a task's work aren't delays" {
+  expect delays(in_file_order("off 2027-01-09;task a;who ann;effort 60h")) == ""
+}
+
+test "a wait for a part-timer's next working day is a delay" {
+  expect short(delays(in_file_order("works thu 9:00-17:00;task a;who ann;effort 1h")))
+    .contains("Mon 04 00:00 to Thu 07 09:00  waits for ann's calendar: outside working hours\n")
+}
+
+test "each kind of wait names its task, calendar or person" {
+  schedule = in_file_order("""
+    off 2027-01-05..2027-01-06 skiing
+    on 2027-01-08 9:00-10:00
+    task paint;who bob;effort 8h
+    task call;who ann;effort 1h;not-before 2027-01-07 12:00
+    task tile;who ann;effort 6h;after paint +2h
+    """)
+  expect short(delays(schedule)) == """
+    Delays
+      call (ann)
+        Mon 04 00:00 to Thu 07 12:00  waits for its not-before date
+        Thu 07 12:00 to Thu 07 13:00  gets 1h of work
+      tile (ann)
+        Mon 04 00:00 to Mon 04 17:00  waits for paint (bob) to finish
+        Mon 04 17:00 to Mon 04 19:00  waits out the 2h lag after paint
+        Mon 04 19:00 to Thu 07 09:00  waits for ann's calendar: skiing 05..06
+        Thu 07 09:00 to Thu 07 12:00  can't be split, and ann has only 3h before call
+        Thu 07 12:00 to Thu 07 13:00  waits for ann, who is busy with call
+        Thu 07 13:00 to Mon 11 10:00  gets 6h of work; stretched by ann's calendar: special hours 08
+
+    """
+}
+
+test "a long queue is shortened, and ends with the task just ahead" {
+  text = delays(in_file_order(List.filled_by(7, n => "task t{n};who ann;effort 1h").join(";")))
+  expect text.contains("busy with t0, t1, t2, t3 and t4\n")
+  expect text.contains("busy with t0, t1, t2, 2 others and t5\n")
+}
