@@ -1,5 +1,6 @@
 // Puts the waits in a schedule into words.
 import ./calendar { Loss }
+import ./chain
 import ./clock
 import ./project { Person }
 import ./schedule { Schedule }
@@ -20,6 +21,28 @@ pub fn delays(schedule: Schedule) -> Text {
   }
 
   if text.is_empty() { text } else { "Delays\n{text}" }
+}
+
+// Lists the chain that fixes a task's finish, from that finish back to the start of the project.
+pub fn why(schedule: Schedule, task: Size) -> Text {
+  var text = ""
+  for link in chain.trace(schedule, task) {
+    text.add("  {label(schedule, link.task)}\n")
+    for stretch in reverse link.stretches {
+      text.add(line(schedule, link.task, stretch, Int.max_value()))
+    }
+
+    origin: Text = match link.waited_for {
+      some(:prerequisite(before)) => "waited for its prerequisite {name(schedule, before)}"
+      some(:person(before)) =>
+        "waited for {person_of(schedule, before).name} to finish {name(schedule, before)}"
+      none => "goes back to the start of the project"
+    }
+
+    text.add("    {origin}\n")
+  }
+
+  text
 }
 
 // A usual night or lunch break isn't worth a line in the list of delays.

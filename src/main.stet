@@ -16,9 +16,10 @@ import ./report
 data Options {
   file: cli.FileOrDash?,
   daily: Bool,  // list each person's bookings day by day, in place of the report
-}
+  why: Text?,   // trace this task's finish back, in place of the report
+} where not (daily and why is not none), "give only one of --daily and --why"
 
-Options is cli.Cli { file as "FILE" }
+Options is cli.Cli { file as "FILE", why as "--why TASK" }
 
 table Outcome     | exit_code: u8 {
   on_time         | 0
@@ -31,6 +32,15 @@ data Failure { outcome: Outcome, message: Text }
 
 fn bad_input(message: Str) -> Failure { Failure { outcome: :bad_input, message } }
 
+fn view(options: Options, leveled: leveling.Leveled) -> Text {
+  if options.daily { return daily.bookings(leveled.schedule) }
+  name = options.why else return report.full(leveled)
+  task = leveled.schedule.project.tasks.find_where(task => task.name == name)
+    else fail bad_input("--why: there's no task named '{name}'")
+
+  report.why(leveled.schedule, task)
+}
+
 fn run(options: Options) -> Outcome {
   contents = io.reader_or_stdin(options.file?.path()).read_all() catch e { fail bad_input("{e}") }
   project = project_file.parse(contents) catch Mistake { line_number, message } {
@@ -41,7 +51,7 @@ fn run(options: Options) -> Outcome {
     fail bad_input("'{project.tasks[task].name}' can't be finished by the end of the year 9999")
   }
 
-  output = if options.daily { daily.bookings(leveled.schedule) } else { report.full(leveled) }
+  output = view(options, leveled)
   io.with_stdout(print => print(output)) catch e {
     fail Failure { outcome: :lost_output, message: "the output is incomplete: {e.text()}" }
   }

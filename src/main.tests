@@ -41,6 +41,27 @@ test "bad input gets a message and exit code 2" with scenarios {
   })
 }
 
+test "--why traces any task" with scenarios {
+  with_tool(() => {
+    expect run_command("relaunch.plan --why review").stdout.replace("2027-01-", "") == """
+      Why review finishes Thu 14 11:00, latest first
+        review (bob)
+          Wed 13 13:00 to Thu 14 11:00  gets 6h of work
+          waited for bob to finish pages
+        pages (bob)
+          Tue 05 13:00 to Wed 13 13:00  gets 24h of work; stretched by bob's calendar: skiing 11..12
+          waited for its prerequisite design
+        design (bob)
+          Mon 04 09:00 to Tue 05 13:00  gets 12h of work
+          Mon 04 00:00 to Mon 04 09:00  waits for bob's calendar: outside working hours
+          goes back to the start of the project
+
+      """
+    expect run_command("relaunch.plan --why x") == refusal("--why: there's no task named 'x'")
+    expect run_command("relaunch.plan --why review --daily").exit_code == 2
+  })
+}
+
 test "a reader that goes away ends the tool with 141" with scenarios {
   with_tool(() => {
     process = start_command("relaunch.plan")

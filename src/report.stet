@@ -7,8 +7,15 @@ import ./schedule { Schedule }
 
 pub fn full(leveled: Leveled) -> Text {
   schedule = leveled.schedule
-  sections = [summary(leveled), task_table(schedule), explanation.delays(schedule)]
+  chain =
+    "What fixes the finish date, latest first\n{explanation.why(schedule, schedule.last_task())}"
+  sections = [summary(leveled), task_table(schedule), explanation.delays(schedule), chain]
   sections.filter(section => not section.is_empty()).join("\n")
+}
+
+pub fn why(schedule: Schedule, task: Size) -> Text {
+  finish = time_text(schedule, schedule.placement(task).finish)
+  "Why {schedule.project.tasks[task].name} finishes {finish}, latest first\n{explanation.why(schedule, task)}"
 }
 
 fn summary(leveled: Leveled) -> Text {
