@@ -20,6 +20,19 @@ pub fn trace(schedule: Schedule, last: Size) -> List<Link> {
   }
 }
 
+// Returns the tasks whose work is part of a chain: its links, and the tasks that interrupt them.
+pub fn tasks_in(links: [Link]) -> Set<Size> {
+  var tasks = Set<Size>()
+  for link in links {
+    tasks.add(link.task)
+    for stretch in link.stretches {
+      if stretch.activity is :busy(interruptions) { tasks.extend(interruptions) }
+    }
+  }
+
+  tasks
+}
+
 // Only a wait before the task's start leads to another link. Once a task has started, its person is
 // never idle until it's done, so it's the length of an interruption that moves its finish, and not
 // whatever set the time of that interruption.

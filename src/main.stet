@@ -4,6 +4,7 @@
 import cli
 import io
 import system
+import ./chart
 import ./daily
 import ./leveling
 import ./line { Mistake }
@@ -15,8 +16,9 @@ import ./report
 // date. With no FILE, it reads standard input. Exits with 1 if a deadline is missed.
 data Options {
   file: cli.FileOrDash?,
-  daily: Bool,  // list each person's bookings day by day, in place of the report
-  why: Text?,   // trace this task's finish back, in place of the report
+  width: chart.Width = 72,  // fit the chart's bars in N characters
+  daily: Bool,              // list each person's bookings day by day, in place of the report
+  why: Text?,               // trace this task's finish back, in place of the report
 } where not (daily and why is not none), "give only one of --daily and --why"
 
 Options is cli.Cli { file as "FILE", why as "--why TASK" }
@@ -34,7 +36,7 @@ fn bad_input(message: Str) -> Failure { Failure { outcome: :bad_input, message }
 
 fn view(options: Options, leveled: leveling.Leveled) -> Text {
   if options.daily { return daily.bookings(leveled.schedule) }
-  name = options.why else return report.full(leveled)
+  name = options.why else return report.full(leveled, options.width)
   task = leveled.schedule.project.tasks.find_where(task => task.name == name)
     else fail bad_input("--why: there's no task named '{name}'")
 

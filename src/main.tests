@@ -2,6 +2,7 @@
 import server/scenarios { CommandResult, run_command, start_command }
 
 const relaunch: [u8] = embed "../examples/relaunch.plan"
+const relaunch_report: [u8] = embed "../examples/relaunch.out"
 
 fn with_tool(scene: fn()) {
   scenarios.run(main, autostart: false, files: [("relaunch.plan", relaunch.utf8_lossy())], scene)
@@ -16,7 +17,7 @@ fn refusal(message: Str) -> CommandResult {
 test "a project comes from a file or from standard input" with scenarios {
   with_tool(() => {
     from_file = run_command("relaunch.plan")
-    expect from_file.exit_code == 0 and from_file.stdout.starts_with("Website relaunch\nFinishes ")
+    expect from_file == CommandResult { stdout: relaunch_report.utf8_lossy() }
     expect run_command(each("", "-"), input: relaunch.utf8_lossy()) == from_file
   })
 }
@@ -32,6 +33,7 @@ test "a missed deadline is reported, with the schedule and exit code 1" with sce
 
 test "bad input gets a message and exit code 2" with scenarios {
   with_tool(() => {
+    expect run_command("relaunch.plan --width 0").exit_code == 2
     expect run_command("x") == refusal("\"x\": no such file or folder")
     expect run_command("", input: "{one_task}after b")
       == refusal("line 6: there's no task named 'b'")

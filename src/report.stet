@@ -1,15 +1,22 @@
 // The text that the command prints.
 import unicode
+import ./chart
 import ./clock
 import ./explanation
 import ./leveling { Leveled }
 import ./schedule { Schedule }
 
-pub fn full(leveled: Leveled) -> Text {
+pub fn full(leveled: Leveled, chart_width: chart.Width) -> Text {
   schedule = leveled.schedule
   chain =
     "What fixes the finish date, latest first\n{explanation.why(schedule, schedule.last_task())}"
-  sections = [summary(leveled), task_table(schedule), explanation.delays(schedule), chain]
+  sections = [
+    summary(leveled),
+    chart.draw(schedule, chart_width),
+    task_table(schedule),
+    explanation.delays(schedule),
+    chain,
+  ]
   sections.filter(section => not section.is_empty()).join("\n")
 }
 
