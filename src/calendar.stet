@@ -79,6 +79,8 @@ pub fn Calendar.worked_between(self, from: Time, to: Time) -> Int {
 // Returns when the working minute with this number begins, or none if the calendar ends first. The
 // caller knows that it's no earlier than `from`.
 pub fn Calendar.time_of(self, minute: Int, from: Time = 0) -> Time? {
+  claim if result is some(at) { from <= at < end_of_time }
+
   if from == end_of_time or @worked_before(end_of_time) <= minute { return none }
   var low: Time = from, high: Time = end_of_time
   while high - low > 1 {

@@ -46,6 +46,25 @@ pub type Hold = project_start | not_before | prerequisite(Prerequisite)
 // `finishes` has the finish of each of the task's prerequisites, in the same order. In a tie, the
 // hold is the first prerequisite, since the chain behind the finish date can go on from there.
 pub fn Project.ready(self, task: Size, finishes: [Time]) -> Ready {
+  claim if succeeds { @start <= result.at }
+  claim if succeeds and @tasks[task].not_before is some(earliest) { earliest <= result.at }
+  claim if succeeds {
+    every position, before in @tasks[task].prerequisites {
+      finishes[position] + before.lag <= result.at
+    }
+  }
+
+  // The hold that's named is real, and it lasts right up to that time.
+  claim if succeeds {
+    match result.hold {
+      :project_start => result.at == @start
+      :not_before => @tasks[task].not_before == result.at
+      :prerequisite(named) => any position, before in @tasks[task].prerequisites {
+        before == named and finishes[position] + before.lag == result.at
+      }
+    }
+  }
+
   var ready = Ready { at: @start, hold: :project_start }
   if @tasks[task].not_before is some(at) and at > ready.at {
     ready = Ready { at, hold: :not_before }

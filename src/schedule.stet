@@ -1,8 +1,8 @@
 // A schedule that's filled in one task at a time. This module keeps the rules, whatever order the
 // tasks come in. Choosing a good order is left to leveling.stet.
-import ./agenda { Agenda, Span }
+import ./agenda { Agenda, Booking, Span }
 import ./clock { Minutes, Time }
-import ./project { OutOfTime, Project, Ready }
+import ./project { OutOfTime, Project, Ready, Task }
 
 pub data Placement {
   turn: Size,  // How many tasks were placed before this one.
@@ -17,6 +17,60 @@ pub type Schedule {
   pub readonly agendas: List<Agenda>,  // One for each person.
   placements: List<Placement?>,        // One for each task.
   placed_count: Size = 0,
+}
+  claim @placements.size == @project.tasks.size and @agendas.size == @project.people.size
+  claim every task in 0..@placements.size {
+    if @placements[task] is some(placement) { gets_its_effort(@project.tasks[task], placement) }
+  }
+  claim every task in 0..@placements.size {
+    if @placements[task] is some(placement) {
+      starts_when_allowed(@project.start, @project.tasks[task], placement, @placements)
+    }
+  }
+  claim every task in 0..@placements.size {
+    if @placements[task] is some(placement) and @project.tasks[task].work is some(work) {
+      work.person < @agendas.size and is_booked(@agendas[work.person], task, placement.pieces)
+    }
+  }
+
+// The pieces add up to exactly the stated effort, and only an interruptible task has several.
+spec fn gets_its_effort(task: Task, placement: Placement) -> Bool {
+  work = task.work else return placement.pieces.size == 0
+  placement.pieces.sum(piece => piece.to - piece.from) == work.effort
+    and (work.is_interruptible or placement.pieces.size == 1)
+}
+
+spec fn starts_when_allowed(
+  project_start: Int,
+  task: Task,
+  placement: Placement,
+  all: [Placement?],
+) -> Bool {
+  project_start <= placement.start <= placement.finish
+    and (if task.not_before is some(earliest) { earliest <= placement.start })
+    and every before in task.prerequisites {
+      before.task < all.size
+        and all[before.task] is some(earlier)
+        and earlier.finish + before.lag <= placement.start
+    }
+}
+
+spec fn is_booked(agenda: Agenda, task: Size, pieces: [Span]) -> Bool {
+  every piece in pieces { agenda.bookings.has(Booking { task, span: piece }) }
+}
+
+// Two tasks of the same person never share a working minute.
+pub proof fn nobody_does_two_things_at_once(schedule: Schedule, a: Size, b: Size) {
+  require a != b and a < schedule.placements.size and b < schedule.placements.size
+  claim if schedule.project.tasks[a].work is some(work_a)
+      and schedule.project.tasks[b].work is some(work_b)
+      and work_a.person == work_b.person
+      and schedule.placements[a] is some(first)
+      and schedule.placements[b] is some(second) {
+    every x in first.pieces {
+      every y in second.pieces { x.to <= y.from or y.to <= x.from }
+    }
+  }
 }
 
 pub fn Schedule.new(take project: Project) -> Schedule {
