@@ -29,6 +29,10 @@ pub fn Agenda.book(
     earliest <= piece.from and @bookings.has(Booking { task, span: piece })
   }
 
+  claim every j in 0..result.size {
+    every i in 0..j { result[i].to <= result[j].from }
+  }
+
   claim every booking in old @bookings { @bookings.has(booking) }
 
   var pieces = List<Span>(), left = effort, from = earliest
@@ -36,6 +40,15 @@ pub fn Agenda.book(
   while left > 0 {
     invariant left >= 0 and pieces.sum(piece => piece.to - piece.from) + left == effort
     invariant can_split or (pieces.size == 0 and left == effort) or (pieces.size == 1 and left == 0)
+    invariant earliest <= from
+      and every piece in pieces { earliest <= piece.from and piece.to <= from }
+    invariant every j in 0..pieces.size {
+      every i in 0..j { pieces[i].to <= pieces[j].from }
+    }
+
+    invariant 0 <= next <= @bookings.size
+    invariant every i in 0..next { @bookings[i].span.to <= from }
+    invariant every i in next..@bookings.size { from < @bookings[i].span.to }
 
     gap = if next < @bookings.size { @bookings[next].span.from - from } else { left }
     if gap >= left or (can_split and gap > 0) {

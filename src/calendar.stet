@@ -80,6 +80,9 @@ pub fn Calendar.worked_between(self, from: Time, to: Time) -> Int {
 // caller knows that it's no earlier than `from`.
 pub fn Calendar.time_of(self, minute: Int, from: Time = 0) -> Time? {
   claim if result is some(at) { from <= at < end_of_time }
+  claim if result is some(at) and @worked_before(from) <= minute {
+    @worked_before(at) <= minute < @worked_before(at + 1)
+  }
 
   if from == end_of_time or @worked_before(end_of_time) <= minute { return none }
   var low: Time = from, high: Time = end_of_time

@@ -93,6 +93,15 @@ pub fn Schedule.ready(self, task: Size) -> Ready {
 pub fn Schedule.place(edit self, task: Size) {
   require @placements[task] is none
 
+  // The start and the finish enclose all the work, so the rules about them are rules about it.
+  claim if succeeds and @project.tasks[task].work is some(work) {
+    calendar = @project.people[work.person].calendar
+    @placements[task] is some(placed) and every piece in placed.pieces {
+      calendar.worked_before(placed.start) <= piece.from
+        and piece.to <= calendar.worked_before(placed.finish)
+    }
+  }
+
   ready = @ready(task)
   var placement = Placement {
     turn: @placed_count,
