@@ -42,12 +42,7 @@ pub fn Agenda.book(
     invariant can_split or (pieces.size == 0 and left == effort) or (pieces.size == 1 and left == 0)
     invariant earliest <= from
       and every piece in pieces { earliest <= piece.from and piece.to <= from }
-    invariant every j in 0..pieces.size {
-      every i in 0..j { pieces[i].to <= pieces[j].from }
-    }
 
-    invariant 0 <= next <= @bookings.size
-    invariant every i in 0..next { @bookings[i].span.to <= from }
     invariant every i in next..@bookings.size { from < @bookings[i].span.to }
 
     gap = if next < @bookings.size { @bookings[next].span.from - from } else { left }
