@@ -50,7 +50,8 @@ fn Scale.dates(self) -> Text {
   for column in 0..@column_count {
     is_tick = column == 0 or @days_per_column > 1 or clock.weekday(@day(column)) == 0
     if is_tick and (column == 0 or text.size < column * @column_width) {
-      text = "{text.pad_end(column * @column_width)}|{clock.date(@day(column))}"
+      text.add(" ".repeat(column * @column_width - text.size))
+      text.add("|{clock.date(@day(column))}")
     }
   }
 

@@ -32,6 +32,7 @@ for people in 1 100; do
   [ "$stated" = "$booked" ] || { echo "stated $stated hours, but booked: $booked"; exit 1; }
 done
 
-# One task that takes nearly all the calendar.
-printf 'start 0000-01-01\nperson ann\ntask a\nwho ann\neffort 20000000h\n' | "$PROGRAM" > report
+# One task that takes nearly all the calendar, drawn with a column for each day.
+printf 'start 0000-01-01\nperson ann\ntask a\nwho ann\neffort 20000000h\n' > plan
+"$PROGRAM" plan --width 4000000 > report
 grep -q '^Finishes ... 9582-' report
