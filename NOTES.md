@@ -16,3 +16,22 @@
 4. Only a task that's marked interruptible is split around other work.
 5. Every delay names the task, calendar or person that actually caused it.
 6. The chain behind the finish date has no holes: each link ends where the next one begins.
+
+## Other rules
+- A task's room is its person's working time between when it's ready and when it's due, less its
+  effort. It's due in time for every deadline that depends on it, and for the finish that the project
+  would have if people could be overbooked. A tie goes to the task that's due first, and then to the
+  one that comes first in the file.
+- Of two schedules, the better has fewer missed deadlines, then less lateness in all, and then the
+  earlier finish.
+- A delay never blames a task that only filled a gap which the delayed task couldn't use.
+- If several prerequisites let go in the same minute, the one that's listed first is named.
+- The chain names the tasks that interrupt a link, but doesn't trace them back, since only their
+  length moves the finish.
+- The list of delays leaves out usual breaks of less than a day, and shortens a queue of more than
+  five tasks. The chain leaves out no break between its links, and names every interruption.
+- Everyone is on one clock, with no zones or summer time. A night shift is written as two, one on each
+  side of midnight. A project that can't be finished by the end of the year 9999 is refused.
+- Effort can't be given in days, and is never rounded: it has to come to whole minutes.
+- In the file, a comma counts as a space, even in a title, and a word that begins with # starts a
+  comment. Names are case-sensitive. Only the first mistake is reported.
