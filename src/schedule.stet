@@ -93,6 +93,12 @@ pub fn Schedule.ready(self, task: Size) -> Ready {
 pub fn Schedule.place(edit self, task: Size) {
   require @placements[task] is none
 
+  // Nothing that was placed earlier is moved.
+  claim identical(@project, old @project)
+  claim every other in 0..@placements.size {
+    other == task or @placements[other] == (old @placements)[other]
+  }
+
   // The start and the finish enclose all the work, so the rules about them are rules about it.
   claim if succeeds and @project.tasks[task].work is some(work) {
     calendar = @project.people[work.person].calendar
