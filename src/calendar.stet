@@ -2,6 +2,8 @@
 //
 // A calendar numbers the person's working minutes from 0, skipping all the others. Work is booked
 // by those numbers, so a booking has no way to name a night, a weekend or a day off.
+part proofs/calendar
+
 import ./clock { Day, MinuteOfDay, Time, end_of_time, minutes_per_day }
 
 pub data Shift { from: MinuteOfDay, to: MinuteOfDay } where from < to
@@ -18,12 +20,57 @@ pub data Absence { first: Day, last: Day, reason: Text } where first <= last
 // A reason why a person has less time than in a usual week.
 pub type Loss = absence(Absence) | special_day(Day)
 
+// What was stated about a person's time. The claims judge a calendar by this alone.
+pub spec data Stated { week: Week, absences: List<Absence>, special_days: Map<Day, Hours> }
+
+// Day 0 is a Saturday.
+pub spec fn usual_hours(week: Week, day: Int) -> [Shift] { week[(day + 5).floor_mod(7)] }
+
+pub spec fn Stated.is_away(self, day: Int) -> Bool {
+  any absence in @absences { absence.first <= day <= absence.last }
+}
+
+pub spec fn Stated.hours_on(self, day: Day) -> [Shift] {
+  if @special_days.get(day) is some(hours) { return hours }
+  if @is_away(day) { [] } else { usual_hours(@week, day) }
+}
+
+pub spec fn is_in_shift(hours: [Shift], minute: Int) -> Bool {
+  any shift in hours { shift.from <= minute < shift.to }
+}
+
+// Whether the person works in the minute that begins at this time.
+pub spec fn Stated.is_working(self, at: Int) -> Bool {
+  opaque
+  0 <= at < end_of_time and is_in_shift(@hours_on(at / 1440), at % 1440)
+}
+
+// Counts the working minutes before a time, one by one.
+pub spec fn Stated.minutes_before(self, at: Int) -> Int {
+  opaque
+
+  claim 0 <= result <= max(at, 0)
+
+  if at <= 0 {
+    0
+  } else {
+    @minutes_before(at - 1) + if @is_working(at - 1) { 1 } else { 0 }
+  }
+}
+
 // A run of days that follow one rule. It lasts until the next period begins.
 type Period { first: Day, rule: Rule, worked_before: Int }
 type Rule = usual | off(Absence) | special(Hours)
 
-// The periods are in order, and the first begins on day 0.
-pub type Calendar { week: Week, periods: List<Period> }
+pub type Calendar { week: Week, periods: List<Period>, pub readonly stated: ProofOnly<Stated> }
+  claim @week == @stated.week
+
+  // The periods are in order, the first begins on day 0, and each is as stated until the next.
+  claim @periods.size > 0 and @periods[0].first == 0
+  claim every j in 0..@periods.size {
+    every i in 0..j { @periods[i].first < @periods[j].first }
+  }
+  claim every i in 0..@periods.size { is_as_stated(@stated, @periods[i], end_day(@periods, i)) }
 
 // A day in `special_days` has just the hours given there, even during an absence. Absences may
 // overlap, and may come in any order.
@@ -32,10 +79,27 @@ pub fn Calendar.new(
   absences: [Absence],
   special_days: Map<Day, Hours>,
 ) -> Calendar {
+  claim identical(result.stated, Stated { week: old week, absences, special_days })
+
+  spec stated = Stated { week, absences, special_days }
   by_start = absences.sorted_by(absence => absence.first)
-  var calendar = Calendar { week, periods: [] }, ended = 0
-  for day in rule_changes(absences, special_days.keys()) {
-    while ended < by_start.size and by_start[ended].last < day { ended += 1 }
+  changes = rule_changes(absences, special_days.keys())
+  var periods = List<Period>(), ended = 0
+  for position, day in changes {
+    invariant periods.size == position and 0 <= ended <= by_start.size
+    invariant every i in 0..position { periods[i].first == changes[i] }
+    invariant every i in 0..position {
+      is_as_stated(stated, periods[i], changes.get(i + 1) else clock.day_count)
+    }
+
+    invariant every i in 0..ended { position > 0 and by_start[i].last < changes[position - 1] }
+
+    while ended < by_start.size and by_start[ended].last < day {
+      invariant 0 <= ended <= by_start.size and every i in 0..ended { by_start[i].last < day }
+
+      ended += 1
+    }
+
     rule: Rule = if special_days.get(day) is some(hours) {
       :special(hours)
     } else if by_start.get(ended) is some(absence) and absence.first <= day {
@@ -44,29 +108,63 @@ pub fn Calendar.new(
       :usual
     }
 
-    worked_before = if day == 0 { 0 } else { calendar.worked_before(clock.start_of(day)) }
-    calendar.periods.push(Period { first: day, rule, worked_before })
+    prove is_rule_of(stated, rule, day)
+    proof rule_lasts(stated, rule, day, changes.get(position + 1) else clock.day_count)
+    worked_before = if position == 0 {
+      0
+    } else {
+      proof period_counts(stated, periods[position - 1], day, day * 1440)
+      periods[position - 1].count_to(week, clock.start_of(day))
+    }
+
+    periods.push(Period { first: day, rule, worked_before })
   }
 
-  calendar
+  Calendar { week, periods, stated: proof_only(stated) }
 }
 
 // Returns day 0 and each day whose rule may differ from that of the day before, in order.
 fn rule_changes(absences: [Absence], special_days: [Day]) -> List<Day> {
-  var days: List<Int> = [0]
-  for absence in absences { days.extend([absence.first, absence.last + 1]) }
-  for day in special_days { days.extend([day, day + 1]) }
+  claim result.size > 0 and result[0] == 0
+  claim every j in 0..result.size {
+    every i in 0..j { result[i] < result[j] }
+  }
+
+  claim every absence in absences { has_edges(result, absence.first, absence.last) }
+  claim every day in special_days { has_edges(result, day, day) }
+
+  var days: List<Day> = [0]
+  for absence in absences { add_edges(edit days, absence.first, absence.last) }
+  for day in special_days { add_edges(edit days, day, day) }
   days.sort()
   days.dedup()
-  days.filter_map(day => Day.of(day))
+  days
+}
+
+fn add_edges(edit days: List<Day>, first: Day, last: Day) {
+  claim has_edges(days, first, last)
+  claim every day in old days { days.has(day) }
+
+  days.push(first)
+  if Day.of(last + 1) is some(after) { days.push(after) }
 }
 
 // Counts the working minutes before a time. That's also the number of the next one.
 pub fn Calendar.worked_before(self, at: Time) -> Int {
-  period = @periods[@period_at(at)]
-  start = clock.start_of(period.first)
-  period.worked_before + match period.rule {
-    :usual => @usual_before(at) - @usual_before(start)
+  claim result == @stated.minutes_before(at)
+
+  position = @period_at(at)
+  proof period_counts(@stated, @periods[position], end_day(@periods, position), at)
+  @periods[position].count_to(@week, at)
+}
+
+// The time has to be in the period, or at its end.
+fn Period.count_to(self, week: Week, at: Time) -> Int {
+  claim result == period_count(self, week, at)
+
+  start = clock.start_of(@first)
+  @worked_before + match @rule {
+    :usual => usual_before(week, at) - usual_before(week, start)
     :off(_) => 0
     :special(hours) => shift_minutes_before(hours, at - start)
   }
@@ -80,21 +178,30 @@ pub fn Calendar.worked_between(self, from: Time, to: Time) -> Int {
 // caller knows that it's no earlier than `from`.
 pub fn Calendar.time_of(self, minute: Int, from: Time = 0) -> Time? {
   claim if result is some(at) { from <= at < end_of_time }
-  claim if result is some(at) and @worked_before(from) <= minute {
-    @worked_before(at) <= minute < @worked_before(at + 1)
+  claim if @stated.minutes_before(from) <= minute {
+    match result {
+      some(at) => @stated.is_working(at) and @stated.minutes_before(at) == minute
+      none => @stated.minutes_before(end_of_time) <= minute
+    }
   }
 
   if from == end_of_time or @worked_before(end_of_time) <= minute { return none }
   var low: Time = from, high: Time = end_of_time
   while high - low > 1 {
+    invariant from <= low < high and minute < @stated.minutes_before(high)
+    invariant low == from or @stated.minutes_before(low) <= minute
+
     middle = (low + high) / 2
     if @worked_before(middle) <= minute { low = middle } else { high = middle }
   }
 
+  proof minute_step(@stated, low)
   low
 }
 
 pub fn Calendar.hours_on(self, day: Day) -> Hours {
+  claim result == @stated.hours_on(day)
+
   match @periods[@period_at(clock.start_of(day))].rule {
     :usual => @week[clock.weekday(day)]
     :off(_) => []
@@ -120,7 +227,7 @@ pub fn Calendar.losses(self, from: Time, to: Time) -> List<Loss> {
       to
     }
 
-    if @worked_between(start, end) < @usual_before(end) - @usual_before(start) {
+    if @worked_between(start, end) < usual_before(@week, end) - usual_before(@week, start) {
       losses.push_unique(loss)
     }
   }
@@ -129,21 +236,34 @@ pub fn Calendar.losses(self, from: Time, to: Time) -> List<Loss> {
 }
 
 fn Calendar.period_at(self, at: Time) -> Int {
+  claim 0 <= result < @periods.size and @periods[result].first * 1440 <= at
+  claim result + 1 == @periods.size or at < @periods[result + 1].first * 1440
+
   @periods.partition_point(period => clock.start_of(period.first) <= at) - 1
 }
 
 // Counts the minutes that the usual week has between a fixed Monday and a time.
-fn Calendar.usual_before(self, at: Time) -> Int {
+fn usual_before(week: Week, at: Time) -> Int {
+  claim result == usual_count(week, at)
+
   days = at / minutes_per_day + clock.first_weekday
-  var total = shift_minutes_before(@week[days % 7], at % minutes_per_day)
-  for weekday, hours in @week {
+  var total = shift_minutes_before(week[days % 7], at % minutes_per_day)
+  for weekday, hours in week {
+    invariant total
+      == shift_count(week[days % 7], at % 1440)
+        + days / 7 * days_count(week, weekday)
+        + days_count(week, min(weekday, days % 7))
+
     times = days / 7 + if weekday < days % 7 { 1 } else { 0 }
     total += times * shift_minutes_before(hours, minutes_per_day)
   }
 
+  proof whole_weeks(week, days)
   total
 }
 
 fn shift_minutes_before(hours: [Shift], minute: Int) -> Int {
+  claim result == shift_count(hours, minute)
+
   hours.sum(shift => minute.clamp(shift.from, shift.to) - shift.from)
 }
