@@ -209,30 +209,84 @@ pub fn Calendar.hours_on(self, day: Day) -> Hours {
   }
 }
 
+// Whether this is a usual working minute that the person doesn't work.
+pub spec fn Stated.is_lost(self, at: Int) -> Bool {
+  is_in_shift(usual_hours(@week, at / 1440), at % 1440) and not @is_working(at)
+}
+
+// Whether a loss was stated, and is what sets this day's hours.
+pub spec fn Stated.explains(self, loss: Loss, day: Day) -> Bool {
+  match loss {
+    :absence(absence) =>
+      @absences.has(absence) and absence.first <= day <= absence.last and not @special_days.has(day)
+    :special_day(special) => special == day and @special_days.has(day)
+  }
+}
+
+pub spec fn Stated.takes_time(self, loss: Loss, from: Time, to: Time) -> Bool {
+  any at in from..to { @is_lost(at) and @explains(loss, at / 1440) }
+}
+
 // Returns what takes usual working time away between two times. A holiday on a free day takes none.
 pub fn Calendar.losses(self, from: Time, to: Time) -> List<Loss> {
-  var losses = List<Loss>()
-  for position in @period_at(from)..=@period_at(to) {
-    period = @periods[position]
-    loss: Loss = match period.rule {
-      :usual => continue
-      :off(absence) => :absence(absence)
-      :special(_) => :special_day(period.first)
-    }
+  require from <= to
+  claim every loss in result { @stated.takes_time(loss, from, to) }
 
-    start = max(from, clock.start_of(period.first))
-    end = if @periods.get(position + 1) is some(next) {
-      min(to, clock.start_of(next.first))
-    } else {
-      to
-    }
-
-    if @worked_between(start, end) < usual_before(@week, end) - usual_before(@week, start) {
-      losses.push_unique(loss)
+  // A special day may make up for a lost minute with another, but an absence is always named.
+  claim every at in from..to {
+    if @stated.is_lost(at) and not @stated.special_days.has(at / 1440) {
+      any loss in result { @stated.explains(loss, at / 1440) }
     }
   }
 
+  var losses = List<Loss>()
+  for position in @period_at(from)..@period_at(to) + 1 {
+    invariant every loss in losses { @stated.takes_time(loss, from, to) }
+    invariant every at in from..min(to, end_day(@periods, position - 1) * 1440) {
+      if @stated.is_lost(at) and not @stated.special_days.has(at / 1440) {
+        any loss in losses { @stated.explains(loss, at / 1440) }
+      }
+    }
+
+    if @loss_in(position, from, to) is some(loss) { losses.push_unique(loss) }
+  }
+
   losses
+}
+
+// Returns what one period takes away between two times.
+fn Calendar.loss_in(self, position: Int, from: Time, to: Time) -> Loss? {
+  proved require 0 <= position < @periods.size and from <= to
+  proved require @periods[position].first * 1440 <= to
+    and from <= end_day(@periods, position) * 1440
+  claim if result is some(loss) { @stated.takes_time(loss, from, to) }
+  claim every at in max(from, @periods[position].first * 1440)..min(
+    to,
+    end_day(@periods, position) * 1440,
+  ) {
+    if @stated.is_lost(at) and not @stated.special_days.has(at / 1440) {
+      result is some(loss) and @stated.explains(loss, at / 1440)
+    }
+  }
+
+  period = @periods[position]
+  loss: Loss = match period.rule {
+    :usual => return none
+    :off(absence) => :absence(absence)
+    :special(_) => :special_day(period.first)
+  }
+
+  start = max(from, clock.start_of(period.first))
+  end = if @periods.get(position + 1) is some(next) {
+    min(to, clock.start_of(next.first))
+  } else {
+    to
+  }
+
+  prove every at in start..end { is_rule_of(@stated, period.rule, at / 1440) }
+  proof lost_minutes(@stated, start, end)
+  is_short = @worked_between(start, end) < usual_before(@week, end) - usual_before(@week, start)
+  if is_short { loss } else { none }
 }
 
 fn Calendar.period_at(self, at: Time) -> Int {

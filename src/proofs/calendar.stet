@@ -132,3 +132,25 @@ proof fn period_counts(stated: Stated, period: Period, end: Int, at: Time) {
     prove is_rule_of(stated, period.rule, (at - 1) / 1440)
   }
 }
+
+proof fn lost_minutes(stated: Stated, from: Time, to: Time) {
+  require from <= to
+
+  spec worked = stated.minutes_before(to) - stated.minutes_before(from)
+  spec usual = usual_count(stated.week, to) - usual_count(stated.week, from)
+  claim if worked < usual {
+    any at in from..to { stated.is_lost(at) }
+  }
+
+  claim if every at in from..to { not stated.is_working(at) } {
+    worked == 0 and usual >= 0 and if any at in from..to { stated.is_lost(at) } { usual > 0 }
+  }
+
+  decreases to
+
+  if from < to {
+    lost_minutes(stated, from, to - 1)
+    usual_step(stated.week, to - 1)
+    minute_step(stated, to - 1)
+  }
+}
