@@ -14,6 +14,15 @@ pub type Agenda { pub readonly bookings: List<Booking> = [] }
 
 pub fn Agenda.new() -> Agenda { Agenda {} }
 
+// Whether any of the minutes from `from` up to `to` is booked.
+pub spec fn is_taken(bookings: [Booking], from: Int, to: Int) -> Bool {
+  any booking in bookings { booking.span.from < to and from < booking.span.to }
+}
+
+pub spec fn covers(pieces: [Span], minute: Int) -> Bool {
+  any piece in pieces { piece.from <= minute < piece.to }
+}
+
 // Books a task as early as it fits, without moving anything else, and returns its pieces in order.
 pub fn Agenda.book(
   edit self,
@@ -33,7 +42,22 @@ pub fn Agenda.book(
     every i in 0..j { result[i].to <= result[j].from }
   }
 
-  claim every booking in old @bookings { @bookings.has(booking) }
+  // Nothing is dropped, and nothing else is added.
+  spec before = old @bookings
+  claim every booking in before { @bookings.has(booking) }
+  claim every booking in @bookings {
+    before.has(booking) or (booking.task == task and result.has(booking.span))
+  }
+
+  // It couldn't have gone earlier. A task that can be split skips no free minute, and one that
+  // can't skips no gap that would hold it.
+  claim if can_split {
+    every minute in earliest..result[result.size - 1].to {
+      covers(result, minute) or is_taken(before, minute, minute + 1)
+    }
+  } else {
+    every start in earliest..result[0].from { is_taken(before, start, start + effort) }
+  }
 
   var pieces = List<Span>(), left = effort, from = earliest
   var next = @first_after(earliest)
@@ -44,6 +68,16 @@ pub fn Agenda.book(
       and every piece in pieces { earliest <= piece.from and piece.to <= from }
 
     invariant every i in next..@bookings.size { from < @bookings[i].span.to }
+    invariant every i in next..@bookings.size { before.has(@bookings[i]) }
+    invariant if can_split {
+      every minute in earliest..from {
+        covers(pieces, minute) or is_taken(before, minute, minute + 1)
+      }
+    } else {
+      every start in earliest..(if left > 0 { from } else { pieces[0].from }) {
+        is_taken(before, start, start + effort)
+      }
+    }
 
     gap = if next < @bookings.size { @bookings[next].span.from - from } else { left }
     if gap >= left or (can_split and gap > 0) {
