@@ -105,7 +105,7 @@ fn place_all(project: Project, rule: Rule, due: [Time]) -> Schedule {
   }
 
   while candidates.pop((a, b) => a < b) is some((_, _, task)) {
-    schedule.place(task)
+    schedule = schedule.with_placed(task)
     for follower in followers.successors(task) {
       unplaced_before[follower] -= 1
       if unplaced_before[follower] == 0 {

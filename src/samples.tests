@@ -13,7 +13,7 @@ pub fn project_of(lines: Str) -> Project {
 // Places the tasks in the order of the file.
 pub fn in_file_order(lines: Str) -> Schedule {
   var schedule = Schedule.new(project_of(lines))
-  for task in 0..schedule.project.tasks.size { schedule.place(task) }
+  for task in 0..schedule.project.tasks.size { schedule = schedule.with_placed(task) }
   schedule
 }
 

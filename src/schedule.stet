@@ -1,6 +1,9 @@
 // A schedule that's filled in one task at a time. This module keeps the rules, whatever order the
 // tasks come in. Choosing a good order is left to leveling.stet.
-import ./agenda { Agenda, Booking, Span }
+part proofs/schedule
+
+import ./agenda { Agenda, Booking, Span, covers }
+import ./calendar { Stated, minute_step, minutes_in_order }
 import ./clock { Minutes, Time }
 import ./project { OutOfTime, Project, Ready, Task }
 
@@ -32,6 +35,14 @@ pub type Schedule {
       work.person < @agendas.size and is_booked(@agendas[work.person], task, placement.pieces)
     }
   }
+  claim every person in 0..@agendas.size {
+    every booking in @agendas[person].bookings { belongs(@project, @placements, person, booking) }
+  }
+  claim every task in 0..@placements.size {
+    if @placements[task] is some(placement) and @project.tasks[task].work is some(work) {
+      is_on_the_clock(@project.people[work.person].calendar.stated, placement)
+    }
+  }
 
 // The pieces add up to exactly the stated effort, and only an interruptible task has several.
 spec fn gets_its_effort(task: Task, placement: Placement) -> Bool {
@@ -57,6 +68,59 @@ spec fn starts_when_allowed(
 
 spec fn is_booked(agenda: Agenda, task: Size, pieces: [Span]) -> Bool {
   every piece in pieces { agenda.bookings.has(Booking { task, span: piece }) }
+}
+
+// An agenda has nothing but the pieces of its own person's tasks.
+spec fn belongs(project: Project, all: [Placement?], person: Int, booking: Booking) -> Bool {
+  booking.task < all.size
+    and all.size == project.tasks.size
+    and project.tasks[booking.task].work is some(work)
+    and work.person == person
+    and all[booking.task] is some(placement)
+    and placement.pieces.has(booking.span)
+}
+
+// The pieces are in order. The first begins at the start, and the last ends at the finish.
+pub spec fn is_on_the_clock(stated: Stated, placement: Placement) -> Bool {
+  pieces = placement.pieces
+  pieces.size > 0
+    and (every j in 0..pieces.size {
+      every i in 0..j { pieces[i].to <= pieces[j].from }
+    })
+    and stated.is_working(placement.start)
+    and stated.minutes_before(placement.start) == pieces[0].from
+    and stated.is_working(placement.finish - 1)
+    and stated.minutes_before(placement.finish) == pieces[pieces.size - 1].to
+}
+
+// Whether a task is worked on in the minute that begins at this time.
+pub spec fn is_worked_at(stated: Stated, pieces: [Span], at: Int) -> Bool {
+  stated.is_working(at) and covers(pieces, stated.minutes_before(at))
+}
+
+// On the clock, a task is worked on for exactly its effort. All of that is within its person's
+// stated hours, and between its start and its finish.
+pub proof fn effort_is_within_stated_hours(schedule: Schedule, task: Size) {
+  require task < schedule.placements.size
+  claim if schedule.project.tasks[task].work is some(work)
+      and schedule.placements[task] is some(placed) {
+    stated = schedule.project.people[work.person].calendar.stated
+    range_list(0, placed.finish).count(at => is_worked_at(stated, placed.pieces, at)) == work.effort
+      and every at: Time {
+        if is_worked_at(stated, placed.pieces, at) { placed.start <= at < placed.finish }
+      }
+  }
+
+  if schedule.project.tasks[task].work is some(work) and schedule.placements[task] is some(placed) {
+    stated = schedule.project.people[work.person].calendar.stated
+    pieces_on_the_clock(stated, placed.pieces, placed.finish)
+    prove every at: Time {
+      if is_worked_at(stated, placed.pieces, at) { placed.start <= at < placed.finish }
+    } by {
+      minutes_in_order(stated, at, placed.start)
+      minutes_in_order(stated, placed.finish, at)
+    }
+  }
 }
 
 // Two tasks of the same person never share a working minute.
@@ -89,22 +153,26 @@ pub fn Schedule.ready(self, task: Size) -> Ready {
   @project.ready(task, prerequisites.map(prerequisite => @placement(prerequisite.task).finish))
 }
 
-// Gives a task the earliest time that its prerequisites and its person's other tasks leave.
-pub fn Schedule.place(edit self, task: Size) {
+// Gives a task the earliest time that its prerequisites and its person's other tasks leave. It
+// takes the schedule, because a task that runs out of time has been booked by then, and a schedule
+// with that booking mustn't be used.
+pub fn Schedule.with_placed(take self, task: Size) -> Schedule {
   require @placements[task] is none
 
   // Nothing that was placed earlier is moved.
-  claim identical(@project, old @project)
-  claim every other in 0..@placements.size {
-    other == task or @placements[other] == (old @placements)[other]
+  claim if succeeds { identical(result.project, old @project) }
+  claim if succeeds {
+    every other in 0..result.placements.size {
+      other == task or result.placements[other] == (old @placements)[other]
+    }
   }
 
   // The start and the finish enclose all the work, so the rules about them are rules about it.
-  claim if succeeds and @project.tasks[task].work is some(work) {
-    calendar = @project.people[work.person].calendar
-    @placements[task] is some(placed) and every piece in placed.pieces {
-      calendar.worked_before(placed.start) <= piece.from
-        and piece.to <= calendar.worked_before(placed.finish)
+  claim if succeeds and result.project.tasks[task].work is some(work) {
+    stated = result.project.people[work.person].calendar.stated
+    result.placements[task] is some(placed) and every piece in placed.pieces {
+      stated.minutes_before(placed.start) <= piece.from
+        and piece.to <= stated.minutes_before(placed.finish)
     }
   }
 
@@ -125,12 +193,14 @@ pub fn Schedule.place(edit self, task: Size) {
     last_minute = calendar.time_of(pieces[pieces.size - 1].to - 1, from: placement.start)
       else fail OutOfTime { task }
 
+    proof minute_step(calendar.stated, last_minute)
     placement.finish = last_minute + 1
     placement.pieces = pieces
   }
 
   @placements[task] = placement
   @placed_count += 1
+  self
 }
 
 fn Schedule.tasks(self) -> List<Size> { List<Size>.filled_by(@placements.size, task => task) }

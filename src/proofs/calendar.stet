@@ -7,6 +7,22 @@ pub proof fn minute_step(stated: Stated, at: Int) {
     == stated.minutes_before(at) + if stated.is_working(at) { 1 } else { 0 }
 }
 
+// A later time has no fewer working minutes before it, and has more if the earlier one is worked.
+pub proof fn minutes_in_order(stated: Stated, early: Int, late: Int) {
+  require early >= 0
+  claim if early <= late { stated.minutes_before(early) <= stated.minutes_before(late) }
+  claim if early < late and stated.is_working(early) {
+    stated.minutes_before(early) < stated.minutes_before(late)
+  }
+
+  decreases late
+
+  if early < late {
+    minutes_in_order(stated, early, late - 1)
+    minute_step(stated, late - 1)
+  }
+}
+
 spec fn end_day(periods: [Period], position: Int) -> Int {
   if 0 <= position + 1 < periods.size { periods[position + 1].first } else { clock.day_count }
 }

@@ -1,0 +1,35 @@
+// Lemmas for the claims in schedule.stet.
+part of schedule
+
+spec fn covered_before(pieces: [Span], minute: Int) -> Int {
+  pieces.sum(piece => min(max(minute, piece.from), piece.to) - piece.from)
+}
+
+proof fn piece_step(pieces: [Span], minute: Int) {
+  require every j in 0..pieces.size {
+    every i in 0..j { pieces[i].to <= pieces[j].from }
+  }
+
+  claim covered_before(pieces, minute + 1)
+    == covered_before(pieces, minute) + if covers(pieces, minute) { 1 } else { 0 }
+  decreases pieces.size
+
+  if pieces.size > 0 { piece_step(pieces[..pieces.size - 1], minute) }
+}
+
+proof fn pieces_on_the_clock(stated: Stated, pieces: [Span], end: Int) {
+  require end >= 0 and every piece in pieces { piece.from >= 0 }
+  require every j in 0..pieces.size {
+    every i in 0..j { pieces[i].to <= pieces[j].from }
+  }
+
+  claim range_list(0, end).count(at => is_worked_at(stated, pieces, at))
+    == covered_before(pieces, stated.minutes_before(end))
+  decreases end
+
+  if end > 0 {
+    pieces_on_the_clock(stated, pieces, end - 1)
+    minute_step(stated, end - 1)
+    piece_step(pieces, stated.minutes_before(end - 1))
+  }
+}
