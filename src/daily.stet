@@ -1,6 +1,6 @@
 // Lists what each person does on each day, with the times on the clock.
 import ./agenda { Booking }
-import ./calendar { Calendar, Shift }
+import ./calendar { Calendar, Shift, Stated, minutes_in_order, within_shift }
 import ./clock { Day }
 import ./schedule { Schedule }
 
@@ -35,9 +35,39 @@ fn day_line(schedule: Schedule, calendar: Calendar, of_day: [Sitting]) -> Text {
   "{clock.day_text(day)}  {booked} of {available}  {entries.join(", ")}"
 }
 
+// A sitting is within one of its day's stated shifts, and takes only minutes of its booking.
+spec fn is_part_of(stated: Stated, booking: Booking, sitting: Sitting) -> Bool {
+  sitting.task == booking.task
+    and (any shift in stated.hours_on(sitting.day) {
+      shift.from <= sitting.shift.from and sitting.shift.to <= shift.to
+    })
+    and booking.span.from <= stated.minutes_before(sitting.begins())
+    and stated.minutes_before(sitting.ends()) <= booking.span.to
+}
+
+spec fn Sitting.begins(self) -> Int { @day * 1440 + @shift.from }
+spec fn Sitting.ends(self) -> Int { @day * 1440 + @shift.to }
+
 fn sittings(calendar: Calendar, booking: Booking) -> List<Sitting> {
+  require booking.span.from >= 0
+  claim every sitting in result { is_part_of(calendar.stated, booking, sitting) }
+
+  // They follow each other, and add up to the whole booking.
+  claim every i in 1..result.size { result[i - 1].ends() <= result[i].begins() }
+  claim result.sum(sitting => sitting.shift.to - sitting.shift.from)
+    == booking.span.to - booking.span.from
+
   var found = List<Sitting>(), minute = booking.span.from
   while minute < booking.span.to {
+    invariant booking.span.from <= minute <= booking.span.to
+    invariant every sitting in found { is_part_of(calendar.stated, booking, sitting) }
+    invariant every i in 1..found.size { found[i - 1].ends() <= found[i].begins() }
+    invariant found.sum(sitting => sitting.shift.to - sitting.shift.from)
+      == minute - booking.span.from
+    invariant if found.last() is some(last) {
+      calendar.stated.minutes_before(last.ends()) == minute
+    }
+
     start = calendar.time_of(minute) else panic("a booking is within its calendar")
     day = clock.day_of(start)
     from = start - clock.start_of(day)
@@ -45,6 +75,11 @@ fn sittings(calendar: Calendar, booking: Booking) -> List<Sitting> {
       else panic("a working minute is in a shift")
 
     length = min(shift.to - from, booking.span.to - minute)
+    proof within_shift(calendar.stated, day, shift, from, from + length)
+    prove if found.last() is some(last) { last.ends() <= start } by {
+      minutes_in_order(calendar.stated, start, found[found.size - 1].ends())
+    }
+
     found.push(Sitting { day, shift: Shift { from, to: from + length }, task: booking.task })
     minute += length
   }

@@ -23,6 +23,19 @@ pub proof fn minutes_in_order(stated: Stated, early: Int, late: Int) {
   }
 }
 
+// Every minute of a stated shift counts.
+pub proof fn within_shift(stated: Stated, day: Day, shift: Shift, from: Int, to: Int) {
+  require stated.hours_on(day).has(shift) and shift.from <= from <= to <= shift.to
+  claim stated.minutes_before(day * 1440 + to)
+    == stated.minutes_before(day * 1440 + from) + to - from
+  decreases to
+
+  if from < to {
+    within_shift(stated, day, shift, from, to - 1)
+    minute_step(stated, day * 1440 + to - 1)
+  }
+}
+
 spec fn end_day(periods: [Period], position: Int) -> Int {
   if 0 <= position + 1 < periods.size { periods[position + 1].first } else { clock.day_count }
 }
