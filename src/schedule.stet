@@ -2,10 +2,10 @@
 // tasks come in. Choosing a good order is left to leveling.stet.
 part proofs/schedule
 
-import ./agenda { Agenda, Booking, Span, covers }
+import ./agenda { Agenda, Booking, Span, covers, is_taken }
 import ./calendar { Stated, minute_step, minutes_in_order }
 import ./clock { Minutes, Time }
-import ./project { OutOfTime, Project, Ready, Task }
+import ./project { OutOfTime, Project, Ready, Task, Work }
 
 pub data Placement {
   turn: Size,  // How many tasks were placed before this one.
@@ -17,8 +17,8 @@ pub data Placement {
 
 pub type Schedule {
   pub readonly project: Project,
-  pub readonly agendas: List<Agenda>,  // One for each person.
-  placements: List<Placement?>,        // One for each task.
+  pub readonly agendas: List<Agenda>,         // One for each person.
+  pub readonly placements: List<Placement?>,  // One for each task.
   placed_count: Size = 0,
 }
   claim @placements.size == @project.tasks.size and @agendas.size == @project.people.size
@@ -41,6 +41,26 @@ pub type Schedule {
   claim every task in 0..@placements.size {
     if @placements[task] is some(placement) and @project.tasks[task].work is some(work) {
       is_on_the_clock(@project.people[work.person].calendar.stated, placement)
+    }
+  }
+
+  // Each task has its own turn, and has the earliest time that those before it left.
+  claim every task in 0..@placements.size {
+    if @placements[task] is some(placement) {
+      placement.turn < @placed_count and every other in 0..task {
+        if @placements[other] is some(rival) { rival.turn != placement.turn }
+      }
+    }
+  }
+  claim every task in 0..@placements.size {
+    if @placements[task] is some(placement) {
+      is_ready_as_stated(@project.start, @project.tasks[task], placement, @placements)
+    }
+  }
+  claim every task in 0..@placements.size {
+    if @placements[task] is some(placement) and @project.tasks[task].work is some(work) {
+      earliest = @project.people[work.person].calendar.stated.minutes_before(placement.ready.at)
+      is_earliest(@agendas[work.person], @placements, work, earliest, placement)
     }
   }
 
@@ -91,6 +111,67 @@ pub spec fn is_on_the_clock(stated: Stated, placement: Placement) -> Bool {
     and stated.minutes_before(placement.start) == pieces[0].from
     and stated.is_working(placement.finish - 1)
     and stated.minutes_before(placement.finish) == pieces[pieces.size - 1].to
+}
+
+// Whether a task was placed before this turn.
+pub spec fn went_before(all: [Placement?], task: Size, turn: Int) -> Bool {
+  task < all.size and all[task] is some(placement) and placement.turn < turn
+}
+
+// Nothing that was stated holds the task past its ready time, and its hold lasts right up to then.
+spec fn is_ready_as_stated(
+  project_start: Int,
+  task: Task,
+  placement: Placement,
+  all: [Placement?],
+) -> Bool {
+  ready = placement.ready
+  project_start <= ready.at <= placement.start
+    and (if task.work is none { placement.finish == ready.at })
+    and (if task.not_before is some(earliest) { earliest <= ready.at })
+    and (every before in task.prerequisites {
+      went_before(all, before.task, placement.turn)
+        and all[before.task] is some(earlier)
+        and earlier.finish + before.lag <= ready.at
+    })
+    and match ready.hold {
+      :project_start => ready.at == project_start
+      :not_before => task.not_before == ready.at
+      :prerequisite(before) => task.prerequisites.has(before)
+        and all[before.task] is some(earlier)
+        and earlier.finish + before.lag == ready.at
+    }
+}
+
+// Whether any of the minutes from `from` up to `to` was booked before this turn.
+pub spec fn was_taken(agenda: Agenda, all: [Placement?], turn: Int, from: Int, to: Int) -> Bool {
+  any booking in agenda.bookings {
+    booking.span.from < to and from < booking.span.to and went_before(all, booking.task, turn)
+  }
+}
+
+// From the minute that it was ready, a task that can be split skipped no minute that was free at
+// its turn, and one that can't skipped no gap that would hold it.
+spec fn is_earliest(
+  agenda: Agenda,
+  all: [Placement?],
+  work: Work,
+  earliest: Int,
+  placement: Placement,
+) -> Bool {
+  opaque
+  pieces = placement.pieces
+  pieces.size > 0
+    and earliest <= pieces[0].from
+    and if work.is_interruptible {
+      every minute in earliest..pieces[pieces.size - 1].to {
+        covers(pieces, minute) or was_taken(agenda, all, placement.turn, minute, minute + 1)
+      }
+    } else {
+      every start in earliest..pieces[0].from {
+        was_taken(agenda, all, placement.turn, start, start + work.effort)
+      }
+    }
 }
 
 // Whether a task is worked on in the minute that begins at this time.
@@ -176,6 +257,8 @@ pub fn Schedule.with_placed(take self, task: Size) -> Schedule {
     }
   }
 
+  spec agendas_before = @agendas
+  spec all_before = @placements
   ready = @ready(task)
   var placement = Placement {
     turn: @placed_count,
@@ -196,10 +279,31 @@ pub fn Schedule.with_placed(take self, task: Size) -> Schedule {
     proof minute_step(calendar.stated, last_minute)
     placement.finish = last_minute + 1
     placement.pieces = pieces
+    proof becomes_earliest(agendas_before[work.person], all_before, work, earliest, placement)
   }
 
   @placements[task] = placement
   @placed_count += 1
+  prove every other in 0..@placements.size {
+    if @placements[other] is some(placed) and @project.tasks[other].work is some(work) {
+      earliest = @project.people[work.person].calendar.stated.minutes_before(placed.ready.at)
+      is_earliest(@agendas[work.person], @placements, work, earliest, placed)
+    }
+  } by {
+    if @placements[other] is some(placed) and @project.tasks[other].work is some(work) {
+      earliest = @project.people[work.person].calendar.stated.minutes_before(placed.ready.at)
+      stays_earliest(
+        agendas_before[work.person],
+        all_before,
+        @agendas[work.person],
+        @placements,
+        work,
+        earliest,
+        placed,
+      )
+    }
+  }
+
   self
 }
 
