@@ -96,5 +96,8 @@ pub fn Agenda.book(
 
 // Returns the position of the first booking that isn't over by this minute.
 pub fn Agenda.first_after(self, minute: Int) -> Int {
+  claim 0 <= result <= @bookings.size
+  claim every i in 0..@bookings.size { (i < result) == (@bookings[i].span.to <= minute) }
+
   @bookings.partition_point(booking => booking.span.to <= minute)
 }

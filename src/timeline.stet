@@ -1,5 +1,8 @@
 // Accounts for every minute from the start of the project to the finish of one task.
+part proofs/timeline
+
 import ./agenda { Span }
+import ./calendar { Stated, minute_step, minutes_in_order }
 import ./clock { Minutes, Time }
 import ./project { Work }
 import ./schedule { Placement, Schedule }
@@ -16,8 +19,18 @@ pub type Activity =
   | too_short(gap: Minutes, next: Size)  // The task doesn't fit before `next`, and can't be split.
   | working(Minutes)
 
-// Returns the stretches in order, each beginning where the one before it ends.
+// Whether the stretches lead from one time to another, each beginning where the one before it ends.
+pub spec fn has_no_holes(stretches: [Stretch], from: Int, to: Int) -> Bool {
+  if stretches.size == 0 { return from == to }
+  stretches[0].from == from
+    and stretches[stretches.size - 1].to == to
+    and every i in 1..stretches.size { stretches[i - 1].to == stretches[i].from }
+}
+
 pub fn of_task(schedule: Schedule, task: Size) -> List<Stretch> {
+  claim schedule.placements[task] is some(placed)
+    and has_no_holes(result, schedule.project.start, placed.finish)
+
   var stretches = until_ready(schedule, task)
   if schedule.project.tasks[task].work is some(work) {
     stretches.append(once_ready(schedule, task, work))
@@ -31,6 +44,9 @@ fn add_unless_empty(edit stretches: List<Stretch>, from: Time, to: Time, take ac
 }
 
 fn until_ready(schedule: Schedule, task: Size) -> List<Stretch> {
+  claim schedule.placements[task] is some(placed)
+    and has_no_holes(result, schedule.project.start, placed.ready.at)
+
   start = schedule.project.start
   ready = schedule.placement(task).ready
   var stretches = List<Stretch>()
@@ -48,18 +64,35 @@ fn until_ready(schedule: Schedule, task: Size) -> List<Stretch> {
 }
 
 fn once_ready(schedule: Schedule, task: Size, work: Work) -> List<Stretch> {
+  proved require task < schedule.project.tasks.size and schedule.project.tasks[task].work == work
+  claim schedule.placements[task] is some(placed)
+    and has_no_holes(result, placed.ready.at, placed.finish)
+
   calendar = schedule.project.people[work.person].calendar
-  var stretches = List<Stretch>(), now: Time = schedule.placement(task).ready.at
-  for Run { span, activity } in runs(schedule, task, work) {
+  placement = schedule.placement(task)
+  all_runs = runs(schedule, task, work)
+  var stretches = List<Stretch>(), now: Time = placement.ready.at
+  for position, Run { span, activity } in all_runs {
+    invariant has_no_holes(stretches, placement.ready.at, now)
+    invariant if position == 0 {
+      now == placement.ready.at
+    } else {
+      calendar.stated.is_working(now - 1)
+        and calendar.stated.minutes_before(now) == all_runs[position - 1].span.to
+    }
+
+    prove calendar.stated.minutes_before(now) == span.from
     (some(from), some(last)) = (calendar.time_of(span.from), calendar.time_of(span.to - 1)) else {
       panic("a placed task is within its calendar")
     }
 
+    proof minute_step(calendar.stated, last)
     add_unless_empty(edit stretches, now, from, :off_hours)
     now = last + 1
     stretches.push(Stretch { from, to: now, activity })
   }
 
+  proof same_end(calendar.stated, now, placement.finish)
   stretches
 }
 
@@ -68,12 +101,28 @@ type Run { span: Span, activity: Activity }
 
 // Says what the person's working time went to, from when the task was ready until it finished.
 fn runs(schedule: Schedule, task: Size, work: Work) -> List<Run> {
+  proved require task < schedule.project.tasks.size and schedule.project.tasks[task].work == work
+  claim schedule.placements[task] is some(placed)
+    and result.size > 0
+    and runs_lead(result, first_minute(schedule, work, placed), end_minute(placed))
+
   placement = schedule.placement(task)
   agenda = schedule.agendas[work.person]
   end = placement.pieces[placement.pieces.size - 1].to
   var found = List<Run>()
   var minute = schedule.project.people[work.person].calendar.worked_before(placement.ready.at)
-  for booking in agenda.bookings[agenda.first_after(minute)..agenda.first_after(end)] {
+  spec earliest = minute
+  spec bookings = agenda.bookings
+  first = agenda.first_after(minute)
+  last = agenda.first_after(end)
+  prove first < last and bookings[last - 1].task == task and bookings[last - 1].span.to == end
+  for position in first..last {
+    invariant runs_lead(found, earliest, minute)
+    invariant minute == earliest or (position > first and minute <= bookings[position - 1].span.to)
+    invariant if position == last { minute == end }
+
+    booking = agenda.bookings[position]
+
     // A task that was placed later only took time that this one couldn't use, so it's not to blame.
     other = schedule.placement(booking.task)
     if other.turn > placement.turn { continue }
