@@ -1,11 +1,11 @@
 // Accounts for every minute from the start of the project to the finish of one task.
 part proofs/timeline
 
-import ./agenda { Span }
+import ./agenda { Booking, Span, covers }
 import ./calendar { Stated, minute_step, minutes_in_order }
 import ./clock { Minutes, Time }
 import ./project { Work }
-import ./schedule { Placement, Schedule }
+import ./schedule { Placement, Schedule, was_taken, went_before }
 
 // It includes `from` and stops short of `to`.
 pub data Stretch { from: Time, to: Time, activity: Activity } where from < to
@@ -27,9 +27,99 @@ pub spec fn has_no_holes(stretches: [Stretch], from: Int, to: Int) -> Bool {
     and every i in 1..stretches.size { stretches[i - 1].to == stretches[i].from }
 }
 
+// Whether what a stretch says of a task is so.
+pub spec fn is_true(schedule: Schedule, task: Size, stretch: Stretch) -> Bool {
+  some(some(placed)) = schedule.placements.get(task) else return false
+  match stretch.activity {
+    :prerequisite(before) =>
+      lets_go_last(schedule, task, before) and finishes_at(schedule, before, stretch.to)
+    :lag(before) => lets_go_last(schedule, task, before)
+      and finishes_at(schedule, before, stretch.from)
+      and stretch.to == placed.ready.at
+    :not_before =>
+      schedule.project.tasks[task].not_before == stretch.to and stretch.to == placed.ready.at
+    :off_hours | :busy(_) | :too_short(_, _) | :working(_) => {
+      work = schedule.project.tasks[task].work else return false
+      stated = schedule.project.people[work.person].calendar.stated
+      from = stated.minutes_before(stretch.from)
+      to = stated.minutes_before(stretch.to)
+      placed.ready.at <= stretch.from
+        and is_true_of_minutes(schedule, work, placed, from, to, stretch.activity)
+        and if stretch.activity is :busy(tasks) {
+          tasks.last() is some(last) and finishes_at(schedule, last, stretch.to)
+        }
+    }
+  }
+}
+
+pub spec fn finishes_at(schedule: Schedule, task: Size, at: Int) -> Bool {
+  schedule.placements.get(task) is some(some(placed)) and placed.finish == at
+}
+
+// Whether `before` is a stated prerequisite, whose lag ends just as the task is ready.
+pub spec fn lets_go_last(schedule: Schedule, task: Size, before: Size) -> Bool {
+  schedule.placements.get(task) is some(some(placed))
+    and went_before(schedule.placements, before, placed.turn)
+    and any stated in schedule.project.tasks[task].prerequisites {
+      stated.task == before and finishes_at(schedule, before, placed.ready.at - stated.lag)
+    }
+}
+
+// The same, for the person's working minutes from `from` up to `to`.
+pub spec fn is_true_of_minutes(
+  schedule: Schedule,
+  work: Work,
+  placed: Placement,
+  from: Int,
+  to: Int,
+  activity: Activity,
+) -> Bool {
+  opaque
+  agenda = schedule.agendas.get(work.person) else return false
+  match activity {
+    :prerequisite(_) | :lag(_) | :not_before => false
+    :off_hours => from == to
+    :working(minutes) => minutes == to - from
+      and any piece in placed.pieces { piece.from == from and piece.to == to }
+
+    // Every minute went to a task that's named, and each of those took some of them.
+    :busy(tasks) => (every minute in from..to {
+      any booking in agenda.bookings {
+        tasks.has(booking.task) and booking.span.from <= minute < booking.span.to
+      }
+    })
+      and (every other in tasks {
+        is_ahead(schedule, work, placed, other) and from < end_of(schedule, other) <= to
+      })
+      and tasks.last() is some(last)
+      and end_of(schedule, last) == to
+
+    :too_short(gap, next) => not work.is_interruptible
+      and gap == to - from
+      and gap < work.effort
+      and not was_taken(agenda, schedule.placements, placed.turn, from, to)
+      and (every piece in placed.pieces { to < piece.from })
+      and is_ahead(schedule, work, placed, next)
+      and any booking in agenda.bookings { booking.task == next and booking.span.from == to }
+  }
+}
+
+// Whether the other task is the same person's, and had its pick of their time first. One that only
+// filled a gap afterward isn't.
+pub spec fn is_ahead(schedule: Schedule, work: Work, placed: Placement, other: Size) -> Bool {
+  went_before(schedule.placements, other, placed.turn)
+    and schedule.project.tasks[other].work?.person == work.person
+}
+
+// The working minute after a task's last.
+pub spec fn end_of(schedule: Schedule, task: Size) -> Int {
+  if schedule.placements.get(task) is some(some(placed)) { end_minute(placed) } else { 0 }
+}
+
 pub fn of_task(schedule: Schedule, task: Size) -> List<Stretch> {
   claim schedule.placements[task] is some(placed)
     and has_no_holes(result, schedule.project.start, placed.finish)
+  claim every stretch in result { is_true(schedule, task, stretch) }
 
   var stretches = until_ready(schedule, task)
   if schedule.project.tasks[task].work is some(work) {
@@ -46,6 +136,7 @@ fn add_unless_empty(edit stretches: List<Stretch>, from: Time, to: Time, take ac
 fn until_ready(schedule: Schedule, task: Size) -> List<Stretch> {
   claim schedule.placements[task] is some(placed)
     and has_no_holes(result, schedule.project.start, placed.ready.at)
+  claim every stretch in result { is_true(schedule, task, stretch) }
 
   start = schedule.project.start
   ready = schedule.placement(task).ready
@@ -67,6 +158,7 @@ fn once_ready(schedule: Schedule, task: Size, work: Work) -> List<Stretch> {
   proved require task < schedule.project.tasks.size and schedule.project.tasks[task].work == work
   claim schedule.placements[task] is some(placed)
     and has_no_holes(result, placed.ready.at, placed.finish)
+  claim every stretch in result { is_true(schedule, task, stretch) }
 
   calendar = schedule.project.people[work.person].calendar
   placement = schedule.placement(task)
@@ -74,6 +166,8 @@ fn once_ready(schedule: Schedule, task: Size, work: Work) -> List<Stretch> {
   var stretches = List<Stretch>(), now: Time = placement.ready.at
   for position, Run { span, activity } in all_runs {
     invariant has_no_holes(stretches, placement.ready.at, now)
+    invariant placement.ready.at <= now
+      and every stretch in stretches { is_true(schedule, task, stretch) }
     invariant if position == 0 {
       now == placement.ready.at
     } else {
@@ -89,6 +183,17 @@ fn once_ready(schedule: Schedule, task: Size, work: Work) -> List<Stretch> {
     proof minute_step(calendar.stated, last)
     add_unless_empty(edit stretches, now, from, :off_hours)
     now = last + 1
+    prove is_true_of_minutes(schedule, work, placement, span.from, span.to, activity)
+    prove if activity is :busy(tasks) {
+      tasks.last() is some(ahead) and finishes_at(schedule, ahead, now)
+    } by {
+      if activity is :busy(tasks)
+          and tasks.last() is some(ahead)
+          and schedule.placements[ahead] is some(other) {
+        same_end(calendar.stated, now, other.finish)
+      }
+    }
+
     stretches.push(Stretch { from, to: now, activity })
   }
 
@@ -105,6 +210,9 @@ fn runs(schedule: Schedule, task: Size, work: Work) -> List<Run> {
   claim schedule.placements[task] is some(placed)
     and result.size > 0
     and runs_lead(result, first_minute(schedule, work, placed), end_minute(placed))
+  claim schedule.placements[task] is some(placed) and every run in result {
+    is_true_of_minutes(schedule, work, placed, run.span.from, run.span.to, run.activity)
+  }
 
   placement = schedule.placement(task)
   agenda = schedule.agendas[work.person]
@@ -119,7 +227,17 @@ fn runs(schedule: Schedule, task: Size, work: Work) -> List<Run> {
   for position in first..last {
     invariant runs_lead(found, earliest, minute)
     invariant minute == earliest or (position > first and minute <= bookings[position - 1].span.to)
-    invariant if position == last { minute == end }
+    invariant if position == last {
+      minute == end and found.size > 0 and found[found.size - 1].activity is :working(_)
+    }
+
+    invariant every i in 0..position {
+      bookings[i].span.to <= minute
+        or not went_before(schedule.placements, bookings[i].task, placement.turn + 1)
+    }
+
+    invariant every run in found { is_sound(schedule, work, placement, run) }
+    invariant is_joined(found)
 
     booking = agenda.bookings[position]
 
@@ -129,17 +247,58 @@ fn runs(schedule: Schedule, task: Size, work: Work) -> List<Run> {
 
     if minute < booking.span.from {
       gap = Span { from: minute, to: booking.span.from }
-      found.push(Run { span: gap, activity: :too_short(gap.to - gap.from, booking.task) })
+      length: Minutes = gap.to - gap.from
+      proof gap_is_too_short(schedule, task, work, placement, position, minute, length)
+      found.push(Run { span: gap, activity: :too_short(length, booking.task) })
     }
 
+    prove every run in found { is_sound(schedule, work, placement, run) }
     span = Span { from: max(minute, booking.span.from), to: booking.span.to }
+    prove runs_lead(found, earliest, span.from) and is_joined(found)
     if booking.task == task {
+      prove span == booking.span
+      prove is_true_of_minutes(
+        schedule,
+        work,
+        placement,
+        span.from,
+        span.to,
+        :working(span.to - span.from),
+      )
       found.push(Run { span, activity: :working(span.to - span.from) })
     } else {
+      spec before = found
       add_busy(edit found, span, booking.task, other)
+      spec queue = found[found.size - 1]
+      proof queue_grows(
+        schedule,
+        work,
+        placement,
+        queue.span.from,
+        span.from,
+        last_queue(before),
+        position,
+        last_queue(found),
+      )
+      prove is_sound(schedule, work, placement, queue)
     }
 
     minute = span.to
+  }
+
+  prove every i in 0..found.size {
+    is_true_of_minutes(
+      schedule,
+      work,
+      placement,
+      found[i].span.from,
+      found[i].span.to,
+      found[i].activity,
+    )
+  } by {
+    if found[i].activity is :busy(tasks) {
+      queue_ends(schedule, task, work, placement, found[i], tasks, found[i + 1])
+    }
   }
 
   found
@@ -148,6 +307,17 @@ fn runs(schedule: Schedule, task: Size, work: Work) -> List<Run> {
 // Joins bookings that follow each other into one run. A split task has no free time between its
 // pieces, so its last piece is in the same run, and it's named just once, there.
 fn add_busy(edit found: List<Run>, span: Span, task: Size, placement: Placement) {
+  proved require placement.pieces.size > 0
+  spec before = old found
+  spec is_joining = before.size > 0 and before[before.size - 1].activity is :busy(_)
+  claim found.size == before.size + if is_joining { 0 } else { 1 }
+  claim every i in 0..found.size - 1 { found[i] == before[i] }
+  claim found[found.size - 1].activity is :busy(_) and found[found.size - 1].span.to == span.to
+  claim found[found.size - 1].span.from
+    == if is_joining { before[before.size - 1].span.from } else { span.from }
+  claim last_queue(found)
+    == last_queue(before) + if span.to == end_minute(placement) { [task] } else { [] }
+
   if found.last()?.activity is not some(:busy(_)) { found.push(Run { span, activity: :busy([]) }) }
   edit run = found[found.size - 1]
   run.span.to = span.to
