@@ -1,6 +1,6 @@
 // Traces a task's finish back to the start of the project.
-import ./schedule { Schedule }
-import ./timeline { Stretch }
+import ./schedule { Schedule, went_before }
+import ./timeline { Stretch, finishes_at, has_no_holes, is_ahead, is_true, lets_go_last }
 
 // A task, and the part of its timeline that comes after the task that it last waited for.
 pub data Link { task: Size, stretches: List<Stretch>, waited_for: Handover? }
@@ -8,10 +8,55 @@ pub data Link { task: Size, stretches: List<Stretch>, waited_for: Handover? }
 // The task whose finish let this one go ahead, either as its prerequisite or by freeing its person.
 pub type Handover = prerequisite(Size) | person(Size)
 
+// A link leads, with no holes and with true causes, from the finish of the task that it waited for
+// to its own finish. That's the last task that it waited for before its start. If there's none, it
+// leads from the start of the project.
+pub spec fn is_whole(schedule: Schedule, link: Link) -> Bool {
+  opaque
+  some(some(placed)) = schedule.placements.get(link.task) else return false
+  (every stretch in link.stretches {
+    is_true(schedule, link.task, stretch) and not is_handover(stretch, placed.start)
+  })
+    and match link.waited_for {
+      none => has_no_holes(link.stretches, schedule.project.start, placed.finish)
+      some(:prerequisite(before)) => lets_go_last(schedule, link.task, before)
+        and schedule.placements[before] is some(earlier)
+        and has_no_holes(link.stretches, earlier.finish, placed.finish)
+      some(:person(before)) => schedule.project.tasks[link.task].work is some(work)
+        and is_ahead(schedule, work, placed, before)
+        and schedule.placements[before] is some(earlier)
+        and placed.ready.at < earlier.finish <= placed.start
+        and has_no_holes(link.stretches, earlier.finish, placed.finish)
+    }
+}
+
+spec fn is_handover(stretch: Stretch, start: Int) -> Bool {
+  stretch.to <= start and stretch.activity is :prerequisite(_) | :busy(_)
+}
+
+spec fn Link.follows(self, task: Size) -> Bool {
+  @waited_for is some(:prerequisite(before) | :person(before)) and before == task
+}
+
 // Returns the links, latest first.
 pub fn trace(schedule: Schedule, last: Size) -> List<Link> {
+  claim terminates
+  claim result.size > 0 and result[0].task == last and result[result.size - 1].waited_for is none
+  claim every i in 1..result.size { result[i - 1].follows(result[i].task) }
+  claim every link in result { is_whole(schedule, link) }
+
   var links = List<Link>(), task = last
   loop {
+    invariant if links.size == 0 {
+      task == last
+    } else {
+      links[0].task == last and links[links.size - 1].follows(task)
+    }
+
+    invariant every i in 1..links.size { links[i - 1].follows(links[i].task) }
+    invariant every each in links { is_whole(schedule, each) }
+    decreases if schedule.placements.get(task) is some(some(placed)) { placed.turn } else { 0 }
+
     link = link_of(schedule, task)
     waited_for = link.waited_for
     links.push(link)
@@ -37,9 +82,13 @@ pub fn tasks_in(links: [Link]) -> Set<Size> {
 // never idle until it's done, so it's the length of an interruption that moves its finish, and not
 // whatever set the time of that interruption.
 fn link_of(schedule: Schedule, task: Size) -> Link {
+  claim result.task == task and is_whole(schedule, result)
+
   stretches = timeline.of_task(schedule, task)
   start = schedule.placement(task).start
   for position, stretch in reverse stretches {
+    invariant every later in stretches[position..] { not is_handover(later, start) }
+
     if stretch.to <= start and handover(stretch) is some(waited_for) {
       return Link { task, stretches: copy stretches[position + 1..], waited_for }
     }

@@ -316,6 +316,10 @@ pub fn Schedule.tasks_by_start(self) -> List<Size> {
 // Returns the task that finishes last. In a tie it's the one that was placed last, which can't be a
 // prerequisite of the others.
 pub fn Schedule.last_task(self) -> Size {
+  claim @placements[result] is some(last) and every placement in @placements {
+    placement is some(placed) and placed.finish <= last.finish
+  }
+
   @tasks().max_by(task => (@placement(task).finish, @placement(task).turn))
     else panic("a project has at least one task")
 }
