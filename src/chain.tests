@@ -23,8 +23,7 @@ test "the chain doesn't follow an interruption, whose timing makes no difference
 
 test "a chain has no holes, and each link waited for the next" (plan: Plan) {
   schedule = plan.level()
-  tasks = plan.tasks()
-  for last in 0..tasks.size {
+  for last in 0..plan.size() {
     links = trace(schedule, last)
     var now = schedule.project.start
     for position, link in reverse links {
@@ -38,8 +37,8 @@ test "a chain has no holes, and each link waited for the next" (plan: Plan) {
         none => position == links.size - 1
         some(:prerequisite(before)) => before == links[position + 1].task
           and plan.prerequisites(link.task).any(((stated, _)) => stated == before)
-        some(:person(before)) =>
-          before == links[position + 1].task and tasks[before].work?.0 == tasks[link.task].work?.0
+        some(:person(before)) => before == links[position + 1].task
+          and plan.work(before)?.person == plan.work(link.task)?.person
       }
     }
 

@@ -1,4 +1,4 @@
-import ./generated { Plan, printed_slots }
+import ./generated { Plan }
 import ./samples { in_file_order }
 
 fn rows(lines: Str, width: Width) -> List<Text> {
@@ -32,8 +32,8 @@ test "a project may take no time, even at either end of the calendar" {
 
 test "a task's bar shows work on just the days that it's booked" (plan: Plan) {
   schedule = plan.level()
-  slots = printed_slots(schedule)
-  days = max((schedule.finish() - schedule.project.start).ceil_div(1440), 1)
+  slots = plan.printed_slots(schedule)
+  days = max(plan.minute(schedule.finish()).ceil_div(1440), 1)
   chart = draw(schedule, days)
   lines = chart.lines()
   left = lines[0].find('|') else panic("the first column has a date")
@@ -41,7 +41,7 @@ test "a task's bar shows work on just the days that it's booked" (plan: Plan) {
     row = lines[position + 2]
     for day in 0..days {
       is_drawn = row.get(left + day) is some('#' | '=')
-      expect is_drawn == slots.any(slot => slot.task == task and slot.hour / 24 == day)
+      expect is_drawn == slots.any(slot => slot.task == task and slot.minute / 1440 == day)
     }
   }
 }

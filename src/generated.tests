@@ -1,94 +1,204 @@
-// Small generated projects, and a model of them that works an hour at a time. Hours are counted
-// from the project's start, at midnight on Monday 2027-01-04.
+// Small generated projects, and plain answers about them that use none of the program's own
+// arithmetic. Dates are counted from the project's first day, and minutes from the start of that
+// day.
 import time
+import ./clock
 import ./daily
 import ./leveling
 import ./project_file
 import ./schedule { Schedule }
 
-pub type Date = Int where 0 <= it < 10
-pub type Length = Int where 1 <= it <= 12
-pub type Lag = Int where 0 <= it <= 30
+pub type Date = Int where -1 <= it < 10
+pub type FirstDay = Int where 0 <= it <= 430  // From 2027-01-04 to past 2028-02-29.
+pub type Hour = Int where 0 <= it < 24
+pub type Minute = Int where 0 <= it < 60
+pub type EffortHours = Int where 0 <= it <= 12
+pub type LagHours = Int where 0 <= it <= 30
 
-pub table Person | lines: Str {
-  ann            | "works mon-fri 9:00-12:00 13:00-17:00"
-  bob            | "works tue-thu 8:00-14:00"
-  cy             | "works sat-mon 0:00-3:00 22:00-24:00"
+// A date, which may have a time of day.
+pub type When = (Date, (Hour, Minute)?)
+
+pub type Person = ann | bob | cy
+
+pub table Week | line: Str {
+  lunch_break  | "works mon-fri 9:00-12:00 13:00-17:00"
+  part_time    | "works tue-thu 8:00-14:00"
+  nights       | "works sat-mon 0:00-3:00 22:00-24:00"
+  odd_minutes  | "works sun-wed 13:20-17:31 6:07-9:59 9:59-10:00"
+  unstated     | ""
+}
+
+// Monday is 0.
+pub fn Week.shifts(self, weekday: Int) -> List<(Int, Int)> {
+  match self {
+    :lunch_break if weekday < 5 => [(540, 720), (780, 1020)]
+    :part_time if 1 <= weekday <= 3 => [(480, 840)]
+    :nights if weekday is 5 | 6 | 0 => [(0, 180), (1320, 1440)]
+    :odd_minutes if weekday is 6 | 0 | 1 | 2 => [(367, 599), (599, 600), (800, 1051)]
+    :unstated if weekday < 5 => [(540, 1020)]
+    else => []
+  }
 }
 
 pub data Draft {
-  // Who does it, for how many hours, and whether it's interruptible.
-  work: (Person, Length, Bool)?,
-  after: [(u8, Lag)?; 2],
-  not_before: Date?,
-  deadline: Date?,
+  // Who does it, for how long, and whether it's interruptible.
+  work: (Person, (EffortHours, Minute), Bool)?,
+  after: [(u8, (LagHours, Minute))?; 2],
+  not_before: When?,
+  deadline: When?,
 }
 
 pub data Plan {
   first: Draft,
   others: List<Draft>,
+  is_in_whole_hours: Bool,   // Which makes ties and exact fits likely.
+  is_listed_backward: Bool,  // Whether prerequisites come later in the file.
+  first_day: FirstDay,
+  start_time: (Hour, Minute),
+  weeks: [Week; 3],
   holiday: Date,
   leaves: [(Person, Date, Date); 2],
-  short_day: (Person, Date),
+  special_day: (Person, Date, (Hour, Minute), (EffortHours, Minute)),
 }
 
-pub fn Plan.tasks(self) -> List<Draft> { [@first] + @others.first_items(11) }
+pub data Work { person: Person, effort: Int, is_interruptible: Bool }
 
-// Each is an earlier task, with a lag in hours.
+pub data Away { first: Int, last: Int, reason: Text }
+
+fn Plan.minutes(self, hours: Int, minutes: Int) -> Int {
+  hours * 60 + if @is_in_whole_hours { 0 } else { minutes }
+}
+
+fn Plan.minute_of(self, when: When, default: Int) -> Int {
+  when.0 * 1440 + (when.1.map(((hour, minute)) => @minutes(hour, minute)) else default)
+}
+
+pub fn Plan.start(self) -> Int { @minutes(@start_time.0, @start_time.1) }
+
+pub fn Plan.size(self) -> Int { min(@others.size, 11) + 1 }
+
+fn Plan.draft(self, task: Int) -> read Draft {
+  if task == 0 { @first } else { @others[task - 1] }
+}
+
+pub fn Plan.work(self, task: Int) -> Work? {
+  (person, (hours, minutes), is_interruptible) = try @draft(task).work
+  effort = @minutes(hours, minutes)
+  Work { person, effort: if effort == 0 { 60 } else { effort }, is_interruptible }
+}
+
+// Each is another task, with a lag.
 pub fn Plan.prerequisites(self, task: Int) -> List<(Int, Int)> {
-  if task == 0 { return [] }
-  @tasks()[task].after.filter_map(link => link.map(((pick, lag)) => (Int(pick) % task, Int(lag))))
+  (first, count) = if @is_listed_backward { (task + 1, @size() - task - 1) } else { (0, task) }
+  if count == 0 { return [] }
+  @draft(task).after.filter_map(link => {
+    link.map(((pick, (hours, minutes))) => (first + Int(pick) % count, @minutes(hours, minutes)))
+  })
 }
 
-fn date_text(date: Date) -> Text { "2027-01-{(4 + date).zero_pad(2)}" }
+pub fn Plan.not_before(self, task: Int) -> Int? { @minute_of(try @draft(task).not_before, 0) }
 
-pub fn Plan.text(self) -> Text {
-  var text = "start 2027-01-04\nholiday {date_text(@holiday)}\n"
-  for person in Person.all {
-    text.add("person {person.name}\n{person.lines}\n")
-    if @short_day.0 == person { text.add("on {date_text(@short_day.1)} 11:00-13:00\n") }
-    for (who, a, b) in @leaves {
-      if who == person {
-        text.add("off {date_text(min(a, b))}..{date_text(max(a, b))}\n")
+pub fn Plan.deadline(self, task: Int) -> Int? { @minute_of(try @draft(task).deadline, 1440) }
+
+// Returns the holiday and then the person's leaves, which may overlap.
+pub fn Plan.absences(self, person: Person) -> List<Away> {
+  var all: List<Away> = [Away { first: @holiday, last: @holiday, reason: "holiday" }]
+  for number, (who, a, b) in @leaves {
+    if who == person {
+      all.push(Away { first: min(a, b), last: max(a, b), reason: "trip {number}" })
+    }
+  }
+
+  all
+}
+
+pub fn Plan.special_shift(self, person: Person, date: Int) -> (Int, Int)? {
+  (who, day, (hour, minute), (hours, minutes)) = @special_day
+  if who != person or day != date { return none }
+  from = @minutes(hour, minute)
+  (from, min(from + 60 + @minutes(hours, minutes), 1440))
+}
+
+pub fn Plan.usual_shifts(self, person: Person, date: Int) -> List<(Int, Int)> {
+  @weeks[Int(person)].shifts((@first_day + date).floor_mod(7))
+}
+
+pub fn Plan.shifts(self, person: Person, date: Int) -> List<(Int, Int)> {
+  if @special_shift(person, date) is some(shift) { return [shift] }
+  if @absences(person).any(away => away.first <= date <= away.last) { return [] }
+  @usual_shifts(person, date)
+}
+
+// Lists each minute from `from` up to `to` that the person works.
+pub fn Plan.working_minutes(self, person: Person, from: Int, to: Int) -> List<Int> {
+  var minutes = List<Int>()
+  for date in from.floor_div(1440)..=to.floor_div(1440) {
+    for (begins, ends) in @shifts(person, date) {
+      for minute in max(date * 1440 + begins, from)..min(date * 1440 + ends, to) {
+        minutes.push(minute)
       }
     }
   }
 
-  for task, draft in @tasks() {
-    if draft.work is some((person, hours, is_interruptible)) {
-      text.add("task t{task}\nwho {person.name}\neffort {hours}h\n")
-      if is_interruptible { text.add("interruptible\n") }
+  minutes
+}
+
+pub fn Plan.date(self, date: Int) -> time.Date {
+  time.Date.parse("2027-01-04")?.plus_days(@first_day + date) else panic("that's a date")
+}
+
+pub fn time_of_day(minute: Int) -> Text {
+  "{(minute / 60).zero_pad(2)}:{(minute % 60).zero_pad(2)}"
+}
+
+fn Plan.when_text(self, when: When) -> Text {
+  (hour, minute) = when.1 else return "{@date(when.0)}"
+  "{@date(when.0)} {time_of_day(@minutes(hour, minute))}"
+}
+
+pub fn Plan.text(self) -> Text {
+  var text = "start {@date(0)} {time_of_day(@start())}\nholiday {@date(@holiday)}\n"
+  for person in Person.all {
+    text.add("person {person.name}\n{@weeks[Int(person)].line}\n")
+    if @special_shift(person, @special_day.1) is some((from, to)) {
+      text.add("on {@date(@special_day.1)} {time_of_day(from)}-{time_of_day(to)}\n")
+    }
+
+    for away in @absences(person)[1..] {
+      text.add("off {@date(away.first)}..{@date(away.last)} {away.reason}\n")
+    }
+  }
+
+  for task in 0..@size() {
+    if @work(task) is some(work) {
+      text.add(
+        "task t{task}\nwho {work.person.name}\neffort {work.effort / 60}h{work.effort % 60}m\n"
+      )
+      if work.is_interruptible { text.add("interruptible\n") }
     } else {
       text.add("milestone t{task}\n")
     }
 
-    for (before, lag) in @prerequisites(task) { text.add("after t{before} +{lag}h\n") }
-    if draft.not_before is some(date) { text.add("not-before {date_text(date)}\n") }
-    if draft.deadline is some(date) { text.add("deadline {date_text(date)}\n") }
+    for (before, lag) in @prerequisites(task) { text.add("after t{before} +{lag}m\n") }
+    if @draft(task).not_before is some(when) { text.add("not-before {@when_text(when)}\n") }
+    if @draft(task).deadline is some(when) { text.add("deadline {@when_text(when)}\n") }
   }
 
   text
 }
 
-pub fn Plan.is_working(self, person: Person, hour: Int) -> Bool {
-  (date, of_day, weekday) = (hour / 24, hour % 24, hour / 24 % 7)
-  if @short_day.0 == person and @short_day.1 == date { return 11 <= of_day < 13 }
-  is_on_leave = @leaves.any(((who, a, b)) => who == person and min(a, b) <= date <= max(a, b))
-  if is_on_leave or date == @holiday { return false }
-  match person {
-    :ann => weekday < 5 and 9 <= of_day < 17 and of_day != 12
-    :bob => 1 <= weekday <= 3 and 8 <= of_day < 14
-    :cy => weekday is 5 | 6 | 0 and (of_day < 3 or of_day >= 22)
-  }
-}
+pub fn Plan.leveled(self) -> leveling.Leveled { leveling.level(project_file.parse(@text())) }
 
-pub fn Plan.level(self) -> Schedule { leveling.level(project_file.parse(@text())).schedule }
+pub fn Plan.level(self) -> Schedule { @leveled().schedule }
 
-// An hour that a person spends on a task.
-pub data Slot { person: Person, hour: Int, task: Int }
+// Converts one of the program's times.
+pub fn Plan.minute(self, at: clock.Time) -> Int { at - (@date(0).day_number() + 719_528) * 1440 }
 
-// Reads the booked hours back from the daily list that the user sees.
-pub fn printed_slots(schedule: Schedule) -> List<Slot> {
+// A minute that a person spends on a task.
+pub data Slot { person: Person, minute: Int, task: Int }
+
+// Reads the booked minutes back from the daily list that the user sees.
+pub fn Plan.printed_slots(self, schedule: Schedule) -> List<Slot> {
   var slots = List<Slot>(), person = Person.ann
   for line in daily.bookings(schedule).lines() {
     if Person.from_name(line) is some(named) {
@@ -97,18 +207,12 @@ pub fn printed_slots(schedule: Schedule) -> List<Slot> {
     }
 
     columns = line.trim().split_text("  ").list()
-    (some(start), some(date)) = (
-      time.Date.parse("2027-01-04"),
-      time.Date.parse(columns[0][4..]),
-    ) else {
-      panic("a line begins with a date")
-    }
-
-    midnight = time.days_between(start, date) * 24
+    date = time.Date.parse(columns[0][4..]) else panic("a line begins with a date")
+    midnight = time.days_between(@date(0), date) * 1440
     for entry in columns[2].split_text(", ") {  // Such as 09:00-12:00 t3.
-      if entry[2..6] != ":00-" or entry[8..13] != ":00 t" { panic("bookings are in whole hours") }
-      for hour in number(entry[..2])..number(entry[6..8]) {
-        slots.push(Slot { person, hour: midnight + hour, task: number(entry[13..]) })
+      task = number(entry[13..])
+      for minute in read_time(entry[..5])..read_time(entry[6..11]) {
+        slots.push(Slot { person, minute: midnight + minute, task })
       }
     }
   }
@@ -118,16 +222,18 @@ pub fn printed_slots(schedule: Schedule) -> List<Slot> {
 
 fn number(digits: Str) -> Int { digits.to_int() else panic("that's a number") }
 
-// Returns the hours at which a task starts and finishes, from its slots or else its prerequisites.
+fn read_time(text: Str) -> Int { number(text[..2]) * 60 + number(text[3..]) }
+
+// Returns when a task starts and finishes, from its slots or else its prerequisites.
 pub fn Plan.extent(self, slots: [Slot], task: Int) -> (Int, Int) {
-  hours = slots.filter(slot => slot.task == task).map(slot => slot.hour)
-  if (hours.min(), hours.max()) is (some(first), some(last)) { return (first, last + 1) }
+  minutes = slots.filter(slot => slot.task == task).map(slot => slot.minute)
+  if (minutes.min(), minutes.max()) is (some(first), some(last)) { return (first, last + 1) }
   ready = @ready(slots, task)
   (ready, ready)
 }
 
 pub fn Plan.ready(self, slots: [Slot], task: Int) -> Int {
-  var ready = (@tasks()[task].not_before else 0) * 24
+  var ready = max(@start(), @not_before(task) else 0)
   for (before, lag) in @prerequisites(task) { ready = max(ready, @extent(slots, before).1 + lag) }
   ready
 }

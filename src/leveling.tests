@@ -1,4 +1,4 @@
-import ./generated { Plan, printed_slots }
+import ./generated { Person, Plan }
 import ./samples { project_of, short, times }
 
 fn leveled_times(lines: Str) -> List<Text> { times(level(project_of(lines)).schedule) }
@@ -91,22 +91,25 @@ test "a project is refused only if no rule can finish it" {
 
 test "the printed bookings keep to hours, efforts and prerequisites" (plan: Plan) {
   schedule = plan.level()
-  slots = printed_slots(schedule)
-  expect slots.all(slot => plan.is_working(slot.person, slot.hour))
-  expect Set.of(slots.map(slot => (slot.person, slot.hour))).size == slots.size
+  slots = plan.printed_slots(schedule)
+  for person in Person.all {
+    hours = Set.of(plan.working_minutes(person, 0, plan.minute(schedule.finish())))
+    booked = slots.filter(slot => slot.person == person).map(slot => slot.minute)
+    expect booked.all(minute => hours.has(minute)) and Set.of(booked).size == booked.size
+  }
 
-  for task, draft in plan.tasks() {
+  for task in 0..plan.size() {
     (start, finish) = plan.extent(slots, task)
     placement = schedule.placement(task)
-    expect placement.start == schedule.project.start + start * 60
-    expect placement.finish == schedule.project.start + finish * 60
+    expect (plan.minute(placement.start), plan.minute(placement.finish)) == (start, finish)
     expect start >= plan.ready(slots, task)
 
-    (person, hours, is_interruptible) = draft.work else continue
+    work = plan.work(task) else continue
     own = slots.filter(slot => slot.task == task)
-    expect own.size == hours and own.all(slot => slot.person == person)
-    is_split =
-      slots.any(slot => slot.person == person and slot.task != task and start <= slot.hour < finish)
-    expect is_interruptible or not is_split
+    expect own.size == work.effort and own.all(slot => slot.person == work.person)
+    is_split = slots.any(
+      slot => slot.person == work.person and slot.task != task and start <= slot.minute < finish
+    )
+    expect work.is_interruptible or not is_split
   }
 }

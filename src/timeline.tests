@@ -1,4 +1,4 @@
-import ./generated { Plan, Slot, printed_slots }
+import ./generated { Plan, Slot }
 import ./samples { in_file_order }
 
 fn activities(lines: Str, task: Size) -> List<Activity> {
@@ -31,15 +31,15 @@ test "a split task names what interrupts it, and is itself named once" {
   expect activities(tasks, 2) == [:off_hours, :busy([0, 1]), :working(60)]
 }
 
-test "every hour before a task's finish has a cause, and that cause is true" (plan: Plan) {
+test "every minute before a task's finish has a cause, and that cause is true" (plan: Plan) {
   schedule = plan.level()
-  slots = printed_slots(schedule)
-  for task in 0..plan.tasks().size {
-    var now = 0
+  slots = plan.printed_slots(schedule)
+  for task in 0..plan.size() {
+    var now = plan.start()
     for stretch in of_task(schedule, task) {
-      expect stretch.from == schedule.project.start + now * 60 and stretch.to % 60 == 0
-      end = (stretch.to - schedule.project.start) / 60
-      expect is_true(plan, slots, task, now, end, stretch.activity)
+      expect plan.minute(stretch.from) == now
+      end = plan.minute(stretch.to)
+      expect agrees(plan, slots, task, now, end, stretch.activity)
       now = end
     }
 
@@ -47,8 +47,9 @@ test "every hour before a task's finish has a cause, and that cause is true" (pl
   }
 }
 
-// Judges what's said of the hours from `from` to `to`, by the plan and the printed bookings alone.
-fn is_true(plan: Plan, slots: [Slot], task: Int, from: Int, to: Int, activity: Activity) -> Bool {
+// Judges what's said of the minutes from `from` to `to`, by the plan and the printed bookings
+// alone.
+fn agrees(plan: Plan, slots: [Slot], task: Int, from: Int, to: Int, activity: Activity) -> Bool {
   ready = plan.ready(slots, task)
   lets_go_last = plan.prerequisites(task)
     .filter(((before, lag)) => plan.extent(slots, before).1 + lag == ready)
@@ -58,28 +59,28 @@ fn is_true(plan: Plan, slots: [Slot], task: Int, from: Int, to: Int, activity: A
     :prerequisite(before) => return lets_go_last.has(before) and to == plan.extent(slots, before).1
     :lag(before) =>
       return lets_go_last.has(before) and from == plan.extent(slots, before).1 and to == ready
-    :not_before => return to == ready and plan.tasks()[task].not_before == to / 24
+    :not_before => return to == ready and plan.not_before(task) == to
     else => if from < ready { return false }
   }
 
-  (person, effort, is_interruptible) = plan.tasks()[task].work else return false
-  hours = List.filled_by(to - from, n => from + n).filter(hour => plan.is_working(person, hour))
-  booked =
-    slots.filter(slot => slot.person == person and from <= slot.hour < to).map(slot => slot.task)
+  work = plan.work(task) else return false
+  count = plan.working_minutes(work.person, from, to).size
+  booked = slots
+    .filter(slot => slot.person == work.person and from <= slot.minute < to)
+    .map(slot => slot.task)
   match activity {
-    :off_hours => hours.is_empty()
-    :working(minutes) => minutes == hours.size * 60 and booked == List.filled(hours.size, task)
-    :busy(tasks) => booked.size == hours.size
+    :off_hours => count == 0
+    :working(minutes) => minutes == count and booked == List.filled(count, task)
+    :busy(tasks) => booked.size == count
       and not tasks.has(task)
       and Set.of(booked) == Set.of(tasks.map(other => Int(other)))
       and booked.last() == Int(tasks[tasks.size - 1])
     :too_short(gap, next) => {
-      var after = to
-      while not plan.is_working(person, after) { after += 1 }
-      gap == hours.size * 60
-        and hours.size < effort
-        and not is_interruptible
-        and plan.extent(slots, next).0 == after
+      next_start = plan.extent(slots, next).0
+      gap == count
+        and count < work.effort
+        and not work.is_interruptible
+        and plan.working_minutes(work.person, to, next_start + 1) == [next_start]
     }
     else => false
   }
