@@ -1,4 +1,5 @@
 import ./generated { Person, Plan }
+import ./model
 import ./samples { project_of, short, times }
 
 fn leveled_times(lines: Str) -> List<Text> { times(level(project_of(lines)).schedule) }
@@ -78,6 +79,16 @@ test "a deadline counts for more than the finish date" {
   expect leveled.rule == :deadlines_first and leveled.schedule.late_tasks() == []
 }
 
+test "fewer missed deadlines count for more than less lateness" {
+  // Least room first would miss both deadlines, by four hours in all.
+  leveled = level(project_of("""
+    task a;who ann;effort 4h
+    task b;who bob;effort 4h;after a;deadline 2027-01-04 16:00
+    task quick;who ann;effort 1h;deadline 2027-01-04 11:00
+    """))
+  expect leveled.schedule.late_tasks() == [1] and leveled.schedule.lateness(1) == 18 * 60
+}
+
 test "a project is refused only if no rule can finish it" {
   tasks = """
     off 2027-01-06..9999-12-31
@@ -112,4 +123,17 @@ test "the printed bookings keep to hours, efforts and prerequisites" (plan: Plan
     )
     expect work.is_interruptible or not is_split
   }
+}
+
+test "room, ties and the choice among the orders agree with a plain model" (plan: Plan) {
+  leveled = plan.leveled()
+  expected = model.level(plan)
+  expect leveled.rule.name == expected.order.name
+  expect plan.minute(leveled.draft_finish) == expected.draft_finish
+  for task, placed in expected.tasks {
+    expect leveled.schedule.placement(task).turn == placed.turn
+    expect plan.minute(leveled.schedule.placement(task).finish) == placed.finish
+  }
+
+  expect plan.printed_slots(leveled.schedule) == expected.slots()
 }

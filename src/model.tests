@@ -1,0 +1,155 @@
+// A slow, plain leveling of a generated project, a minute at a time. It's written from SPEC.md and
+// NOTES.md, and shares no code with the program.
+import time
+import ./generated { Person, Plan, Slot }
+
+pub type Order = least_room | soonest_due | deadlines_first
+
+pub data Placed { turn: Int, ready: Int, start: Int, finish: Int }
+
+pub data Model {
+  order: Order,
+  tasks: Map<Int, Placed>,
+  booked: Map<(Person, Int), Int>,  // The task that a person does in a minute.
+  draft_finish: Int,
+}
+
+// Of the three orders, it takes the first that no other beats.
+pub fn level(plan: Plan) -> Model {
+  var best = in_order(plan, :least_room)
+  for order in [Order.soonest_due, :deadlines_first] {
+    other = in_order(plan, order)
+    if other.harm(plan) < best.harm(plan) { best = other }
+  }
+
+  best
+}
+
+pub fn Model.finish(self) -> Int {
+  @tasks.map((_, placed) => placed.finish).max() else panic("there's a task")
+}
+
+pub fn Model.lateness(self, plan: Plan, task: Int) -> Int {
+  max(@tasks[task].finish - (plan.deadline(task) else return 0), 0)
+}
+
+fn Model.harm(self, plan: Plan) -> (Int, Int, Int) {
+  late = List.filled_by(plan.size(), task => @lateness(plan, task))
+  (late.count(minutes => minutes > 0), late.sum(), @finish())
+}
+
+// Returns the bookings by person and then by time.
+pub fn Model.slots(self) -> List<Slot> {
+  @booked
+    .map((key, task) => Slot { person: key.0, minute: key.1, task })
+    .sorted_by(slot => (Int(slot.person), slot.minute))
+}
+
+fn in_order(plan: Plan, order: Order) -> Model {
+  draft_finish = draft(plan).finish()
+  last_date = time.Date.parse("9999-12-31") else panic("that's a date")
+  far_off = (time.days_between(plan.date(0), last_date) + 1) * 1440
+  due = due_times(plan, if order is :deadlines_first { far_off } else { draft_finish })
+  var model = Model { order, tasks: Map(), booked: Map(), draft_finish }
+  while model.candidates(plan).min_by(task => model.rank(plan, task, due[task])) is some(task) {
+    model.place(plan, task)
+  }
+
+  model
+}
+
+// The schedule if people could be overbooked.
+fn draft(plan: Plan) -> Model {
+  var model = Model { order: :least_room, tasks: Map(), booked: Map(), draft_finish: 0 }
+  while model.candidates(plan).first() is some(task) {
+    model.place(plan, task)
+    model.booked = Map()
+  }
+
+  model
+}
+
+fn Model.candidates(self, plan: Plan) -> List<Int> {
+  List.filled_by(plan.size(), task => task).filter(task => {
+    not @tasks.has(task) and plan.prerequisites(task).all(((before, _)) => @tasks.has(before))
+  })
+}
+
+fn Model.ready(self, plan: Plan, task: Int) -> Int {
+  var ready = max(plan.start(), plan.not_before(task) else 0)
+  for (before, lag) in plan.prerequisites(task) { ready = max(ready, @tasks[before].finish + lag) }
+  ready
+}
+
+// The lowest goes next. Milestones come before all work.
+fn Model.rank(self, plan: Plan, task: Int, due: Int) -> (Bool, Int, Int, Int) {
+  work = plan.work(task) else return (false, 0, 0, task)
+  room = minutes_between(plan, work.person, @ready(plan, task), due) - work.effort
+  if @order is :least_room { (true, room, due, task) } else { (true, due, room, task) }
+}
+
+fn Model.place(edit self, plan: Plan, task: Int) {
+  ready = @ready(plan, task)
+  var placed = Placed { turn: @tasks.size, ready, start: ready, finish: ready }
+  if plan.work(task) is some(work) {
+    var minutes = List<Int>(), from = ready
+    while minutes.size < work.effort {
+      for minute in plan.working_minutes(work.person, from, from + 1440) {
+        if minutes.size == work.effort { break }
+        if not @booked.has((work.person, minute)) {
+          minutes.push(minute)
+        } else if not work.is_interruptible {
+          minutes.clear()
+        }
+      }
+
+      from += 1440
+    }
+
+    for minute in minutes { @booked[(work.person, minute)] = task }
+    placed.start = minutes[0]
+    placed.finish = minutes[minutes.size - 1] + 1
+  }
+
+  @tasks[task] = placed
+}
+
+// Moves each due time back until every task that follows has time for its lag and its effort.
+fn due_times(plan: Plan, horizon: Int) -> List<Int> {
+  var due = List.filled_by(plan.size(), task => min(plan.deadline(task) else horizon, horizon))
+  var is_settled = false
+  while not is_settled {
+    is_settled = true
+    for task in 0..plan.size() {
+      for (before, lag) in plan.prerequisites(task) {
+        needed_by = latest_start(plan, task, due[task]) - lag
+        if needed_by < due[before] {
+          due[before] = needed_by
+          is_settled = false
+        }
+      }
+    }
+  }
+
+  due
+}
+
+fn latest_start(plan: Plan, task: Int, due: Int) -> Int {
+  work = plan.work(task) else return due
+  var minutes = List<Int>(), to = due
+  while minutes.size < work.effort {
+    minutes = plan.working_minutes(work.person, to - 1440, to) + minutes
+    to -= 1440
+  }
+
+  minutes[minutes.size - work.effort]
+}
+
+// It's negative if `to` comes first. Past the dates that a plan can name, all weeks are alike.
+fn minutes_between(plan: Plan, person: Person, from: Int, to: Int) -> Int {
+  if to < from { return -minutes_between(plan, person, to, from) }
+  (week, usual_from) = (7 * 1440, max(from, 10 * 1440))
+  weeks = max(to - usual_from, 0) / week
+  weeks * plan.working_minutes(person, usual_from, usual_from + week).size
+    + plan.working_minutes(person, from, to - weeks * week).size
+}
