@@ -1,4 +1,7 @@
+import ./generated { Plan }
+import ./model
 import ./samples { in_file_order, short }
+import ./wording
 
 test "usual breaks in a task's work aren't delays" {
   expect delays(in_file_order("off 2027-01-09;task a;who ann;effort 60h")) == ""
@@ -37,4 +40,13 @@ test "a long queue is shortened, and ends with the task just ahead" {
   text = delays(in_file_order(List.filled_by(7, n => "task t{n};who ann;effort 1h").join(";")))
   expect text.contains("busy with t0, t1, t2, t3 and t4\n")
   expect text.contains("busy with t0, t1, t2, 2 others and t5\n")
+}
+
+test "the delays and every task's chain read as a plain model says" (plan: Plan) {
+  schedule = plan.level()
+  expected = model.level(plan)
+  expect delays(schedule) == wording.delays(plan, expected)
+  for task in 0..plan.size() {
+    expect why(schedule, task) == wording.chain(plan, expected, task).0
+  }
 }

@@ -38,6 +38,10 @@ fn Model.harm(self, plan: Plan) -> (Int, Int, Int) {
   (late.count(minutes => minutes > 0), late.sum(), @finish())
 }
 
+pub fn Model.by_start(self) -> List<Int> {
+  @tasks.keys().sorted_by(task => (@tasks[task].start, @tasks[task].finish, task))
+}
+
 // Returns the bookings by person and then by time.
 pub fn Model.slots(self) -> List<Slot> {
   @booked

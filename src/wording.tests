@@ -1,0 +1,194 @@
+// What the list of delays and the chain should say of a generated project. It's worked out a minute
+// at a time from the plan and the model's bookings, as NOTES.md describes.
+import ./generated { Person, Plan, time_of_day }
+import ./model { Model }
+
+// What a working minute went to, as the waiting task saw it at its turn.
+type Use = own | taken | free
+
+type Cause =
+  | prerequisite(Int)
+  | lag(Int)
+  | not_before
+  | calendar
+  | queue(List<Int>)
+  | gap(minutes: Int, next: Int)
+  | work(Int)
+
+type Line { from: Int, to: Int, cause: Cause, losses: List<Text> = [] }
+
+pub fn delays(plan: Plan, model: Model) -> Text {
+  var text = ""
+  for task in model.by_start() {
+    shown = lines(plan, model, task).filter(line => {
+      line.cause is not :calendar or line.to - line.from >= 1440 or not line.losses.is_empty()
+    })
+
+    if shown.all(line => line.cause is :work(_) and line.losses.is_empty()) { continue }
+    text.add("  {label(plan, task)}\n")
+    for line in shown { text.add(line.text(plan, task, shortens: true)) }
+  }
+
+  if text.is_empty() { "" } else { "Delays\n{text}" }
+}
+
+// Returns the chain's text, and the tasks whose work is in it.
+pub fn chain(plan: Plan, model: Model, task: Int) -> (Text, List<Int>) {
+  var text = "  {label(plan, task)}\n", tasks: List<Int> = [task]
+  for line in reverse lines(plan, model, task) {
+    (origin, before) = match line.cause {
+      :prerequisite(before) => ("its prerequisite", before)
+      :queue(ahead) if line.to <= model.tasks[task].start =>
+        ("{who(plan, task)} to finish", ahead[ahead.size - 1])
+      else => {
+        if line.cause is :queue(interruptions) { tasks.extend(interruptions) }
+        text.add(line.text(plan, task, shortens: false))
+        continue
+      }
+    }
+
+    (earlier_text, earlier_tasks) = chain(plan, model, before)
+    return ("{text}    waited for {origin} t{before}\n{earlier_text}", tasks + earlier_tasks)
+  }
+
+  ("{text}    goes back to the start of the project\n", tasks)
+}
+
+fn lines(plan: Plan, model: Model, task: Int) -> List<Line> {
+  ready = model.tasks[task].ready
+  var all: List<Line> = [Line { from: plan.start(), to: ready, cause: :not_before }]
+  if plan.prerequisites(task)
+        .first_where(((other, lag)) => model.tasks[other].finish + lag == ready)
+      is some((before, lag)) {
+    all = [
+      Line { from: plan.start(), to: ready - lag, cause: :prerequisite(before) },
+      Line { from: ready - lag, to: ready, cause: :lag(before) },
+    ]
+  }
+
+  if plan.work(task) is some(work) { all.append(person_lines(plan, model, task, work.person)) }
+  all.filter(line => line.from < line.to)
+}
+
+fn use_of(model: Model, task: Int, person: Person, minute: Int) -> Use {
+  other = model.booked.get((person, minute)) else return :free
+  if other == task { return :own }
+
+  // A task with a later turn only filled a gap.
+  if model.tasks[other].turn < model.tasks[task].turn { :taken } else { :free }
+}
+
+fn person_lines(plan: Plan, model: Model, task: Int, person: Person) -> List<Line> {
+  var all = List<Line>(), now = model.tasks[task].ready, done = 0
+  minutes = plan.working_minutes(person, now, model.tasks[task].finish)
+  for run in minutes.chunks_by(minute => use_of(model, task, person, minute)) {
+    (from, to) = (run[0], run[run.size - 1] + 1)
+    done += run.size
+    cause: Cause = match use_of(model, task, person, from) {
+      :own => :work(run.size)
+      :free => :gap(run.size, model.booked[(person, minutes[done])])
+      :taken => {
+        ahead = Set.of(run.map(minute => model.booked[(person, minute)])).keys()
+        :queue(ahead.sorted_by(other => model.tasks[other].finish))
+      }
+    }
+
+    all.push(Line {
+      from: now,
+      to: from,
+      cause: :calendar,
+      losses: losses(plan, person, now, from),
+    })
+
+    all.push(Line { from, to, cause, losses: losses(plan, person, from, to) })
+    now = to
+  }
+
+  all
+}
+
+// Names what sets the hours of each day on which the person works less of this time than usual.
+fn losses(plan: Plan, person: Person, from: Int, to: Int) -> List<Text> {
+  var names = List<Text>()
+  for date in from / 1440..=to / 1440 {
+    (begins, ends) = (from - date * 1440, to - date * 1440)
+    if overlap(plan.shifts(person, date), begins, ends)
+        >= overlap(plan.usual_shifts(person, date), begins, ends) {
+      continue
+    }
+
+    if plan.special_shift(person, date) is not none {
+      names.push("special hours {plan.date(date)}")
+      continue
+    }
+
+    covering = plan.absences(person).filter(away => away.first <= date <= away.last)
+    away = covering.min_by(away => away.first) else panic("only an absence is left")
+    until = if away.first == away.last { "" } else { "..{plan.date(away.last)}" }
+    names.push_unique("{away.reason} {plan.date(away.first)}{until}")
+  }
+
+  names
+}
+
+fn overlap(shifts: [(Int, Int)], from: Int, to: Int) -> Int {
+  shifts.sum(((begins, ends)) => max(min(ends, to) - max(begins, from), 0))
+}
+
+fn Line.text(self, plan: Plan, task: Int, shortens: Bool) -> Text {
+  person = who(plan, task)
+  lost = @losses.join("; ")
+  cause: Text = match @cause {
+    :prerequisite(before) => "waits for {label(plan, before)} to finish"
+    :lag(before) => "waits out the {elapsed(@to - @from)} lag after t{before}"
+    :not_before => "waits for its not-before date"
+    :calendar if lost.is_empty() => "waits for {person}'s calendar: outside working hours"
+    :calendar => "waits for {person}'s calendar: {lost}"
+    :queue(ahead) => "waits for {person}, who is busy with {listed(ahead, shortens)}"
+    :gap(minutes, next) => "can't be split, and {person} has only {hours(minutes)} before t{next}"
+    :work(minutes) => "gets {hours(minutes)} of work"
+  }
+
+  stretched = if @cause is :calendar or lost.is_empty() {
+    ""
+  } else {
+    "; stretched by {person}'s calendar: {lost}"
+  }
+
+  "    {opening(plan, @from)} to {closing(plan, @to)}  {cause}{stretched}\n"
+}
+
+fn listed(tasks: [Int], shortens: Bool) -> Text {
+  var names = tasks.map(task => "t{task}")
+  last = names.pop() else panic("a queue isn't empty")
+  if shortens and tasks.size > 5 { names = copy names[..3] + ["{tasks.size - 4} others"] }
+  if names.is_empty() { last } else { "{names.join(", ")} and {last}" }
+}
+
+fn who(plan: Plan, task: Int) -> Str { plan.work(task)?.person.name else "milestone" }
+
+fn label(plan: Plan, task: Int) -> Text { "t{task} ({who(plan, task)})" }
+
+fn units(amounts: [(Int, Str)]) -> Text {
+  amounts.filter(((count, _)) => count > 0).map(((count, unit)) => "{count}{unit}").join("")
+}
+
+pub fn hours(minutes: Int) -> Text { units([(minutes / 60, "h"), (minutes % 60, "m")]) }
+
+pub fn elapsed(minutes: Int) -> Text { units([(minutes / 1440, "d")]) + hours(minutes % 1440) }
+
+const weekdays: [Str; 7] = ["Mon", "Tue", "Wed", "Thu", "Fri", "Sat", "Sun"]
+
+pub fn day(plan: Plan, date: Int) -> Text {
+  "{weekdays[plan.date(date).weekday() - 1]} {plan.date(date)}"
+}
+
+// Midnight is 00:00 when something begins, and 24:00 when it ends.
+pub fn opening(plan: Plan, minute: Int) -> Text {
+  "{day(plan, minute / 1440)} {time_of_day(minute % 1440)}"
+}
+
+pub fn closing(plan: Plan, minute: Int) -> Text {
+  date = (minute - 1).floor_div(1440)
+  "{day(plan, date)} {time_of_day(minute - date * 1440)}"
+}
