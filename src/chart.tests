@@ -1,5 +1,7 @@
-import ./generated { Plan }
+import ./generated { Person, Plan }
+import ./model { Model }
 import ./samples { in_file_order }
+import ./wording
 
 fn rows(lines: Str, width: Width) -> List<Text> {
   draw(in_file_order(lines), width).lines().map(row => copy row)
@@ -44,4 +46,65 @@ test "a task's bar shows work on just the days that it's booked" (plan: Plan) {
       expect is_drawn == slots.any(slot => slot.task == task and slot.minute / 1440 == day)
     }
   }
+}
+
+type AnyWidth = Int where 1 <= it <= 100
+
+test "the rows of tasks and of people agree with a plain model, at any width" (
+  plan: Plan,
+  width: AnyWidth,
+) {
+  schedule = plan.level()
+  expected = model.level(plan)
+  chart = draw(schedule, width)
+  lines = chart.lines()
+  left = lines[0].find('|') else panic("the first column has a date")
+  bars = lines.map(line => line[min(left, line.size)..])
+
+  // The columns are as fine as the width allows, and a short project's are up to three wide.
+  days = max(expected.finish().ceil_div(1440), 1)
+  span = days.ceil_div(width) * 1440
+  count = (days * 1440).ceil_div(span)
+  repeat = min(width / count, 3)
+  expect lines[0][left..].starts_with("|{plan.date(0)}")
+
+  on_chain = wording.chain(plan, expected, expected.last_task()).1
+  for row, task in expected.by_start() {
+    var bar = " ".repeat(max(expected.tasks[task].finish - 1, 0) / span * repeat) + "*"
+    if plan.work(task) is some(work) {
+      symbols = List.filled_by(count, column => {
+        symbol = task_cell(plan, expected, task, work.person, column * span, (column + 1) * span)
+        (if symbol == "=" and on_chain.has(task) { "#" } else { symbol }).repeat(repeat)
+      })
+
+      bar = symbols.join("").trim_end()
+    }
+
+    if expected.lateness(plan, task) > 0 { bar.add(" LATE") }
+    expect lines[2 + row].starts_with("t{task} ") and bars[2 + row] == bar
+  }
+
+  for person in Person.all {
+    row = 3 + plan.size() + Int(person)
+    symbols = List.filled_by(count, column => {
+      person_cell(plan, expected, person, column * span, (column + 1) * span).repeat(repeat)
+    })
+
+    expect lines[row][..left].trim() == person.name and bars[row] == symbols.join("")
+  }
+}
+
+fn task_cell(plan: Plan, expected: Model, task: Int, person: Person, from: Int, to: Int) -> Str {
+  placed = expected.tasks[task]
+  minutes = plan.working_minutes(person, from, to)
+  if minutes.any(minute => expected.booked.get((person, minute)) == task) { return "=" }
+  if minutes.any(minute => placed.ready <= minute < placed.finish) { return "." }
+  if minutes.is_empty() and placed.ready < to and from < placed.finish { "-" } else { " " }
+}
+
+fn person_cell(plan: Plan, expected: Model, person: Person, from: Int, to: Int) -> Str {
+  minutes = plan.working_minutes(person, from, to)
+  if minutes.is_empty() { return "-" }
+  booked = minutes.count(minute => expected.booked.has((person, minute)))
+  if booked == 0 { "_" } else if booked < minutes.size { "o" } else { "@" }
 }

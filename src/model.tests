@@ -29,6 +29,11 @@ pub fn Model.finish(self) -> Int {
   @tasks.map((_, placed) => placed.finish).max() else panic("there's a task")
 }
 
+pub fn Model.last_task(self) -> Int {
+  @tasks.keys().max_by(task => (@tasks[task].finish, @tasks[task].turn))
+    else panic("there's a task")
+}
+
 pub fn Model.lateness(self, plan: Plan, task: Int) -> Int {
   max(@tasks[task].finish - (plan.deadline(task) else return 0), 0)
 }
