@@ -1,4 +1,7 @@
+import ./generated { Person, Plan }
+import ./model
 import ./samples { in_file_order }
+import ./wording { day, hours }
 
 test "bookings are listed by person, day and shift" {
   schedule = in_file_order("""
@@ -14,4 +17,25 @@ test "bookings are listed by person, day and shift" {
       Tue 2027-01-05  1h30m of 5h  09:00-10:30 a
 
     """
+}
+
+test "each day's total and its hours agree with a plain model" (plan: Plan) {
+  slots = model.level(plan).slots()
+  var expected = List<Text>()
+  for person in Person.all {
+    expected.push(person.name)
+    for of_day in slots
+        .filter(slot => slot.person == person)
+        .chunks_by(slot => slot.minute / 1440) {
+      date = of_day[0].minute / 1440
+      available = plan.working_minutes(person, date * 1440, (date + 1) * 1440).size
+      expect of_day.size <= available
+      expected.push("  {day(plan, date)}  {hours(of_day.size)} of {hours(available)}")
+    }
+  }
+
+  // The times that follow are read back in leveling.tests.
+  text = bookings(plan.level())
+  expect text.lines().map(line => line.split_text("  ").list().first_items(3).join("  "))
+    == expected
 }

@@ -1,0 +1,65 @@
+import ./generated { Plan }
+import ./model
+import ./wording { closing, elapsed, hours, opening }
+
+// Returns the cells of a table's row that aren't empty.
+fn cells(row: Str) -> List<Text> {
+  row.split_text("  ").map(cell => copy cell.trim()).filter(cell => not cell.is_empty())
+}
+
+fn finish_text(plan: Plan, finish: Int) -> Text {
+  if finish == plan.start() { opening(plan, finish) } else { closing(plan, finish) }
+}
+
+test "the summary, the table and the chain behind the finish agree with a plain model" (
+  plan: Plan,
+) {
+  expected = model.level(plan)
+  text = full(plan.leveled(), 72)
+  sections = text.split_text("\n\n").list()
+
+  var lines: List<Text> = ["Finishes {finish_text(plan, expected.finish())}."]
+  if expected.draft_finish < expected.finish() {
+    lines.push(
+      "If people could be overbooked, it would finish {closing(plan, expected.draft_finish)}."
+    )
+  }
+
+  better = "went first, which did better than least room first."
+  if expected.order is :soonest_due { lines.push("Tasks that are due soonest {better}") }
+  if expected.order is :deadlines_first { lines.push("Work toward deadlines {better}") }
+  late = List.filled_by(plan.size(), task => task).filter(task => expected.lateness(plan, task) > 0)
+  if not late.is_empty() {
+    names = late.map(task => "t{task}").join(", ")
+    lines.push("Misses {late.size} deadline{if late.size > 1 { "s" } else { "" }}: {names}.")
+  }
+
+  expect sections[0] == lines.join("\n")
+
+  rows = (sections.first_where(section => section.starts_with("Task ")) else "").lines()
+  expect rows.size == plan.size() + 1
+  for position, task in expected.by_start() {
+    placed = expected.tasks[task]
+    var row: List<Text> = ["t{task}"]
+    if plan.work(task) is some(work) {
+      row.extend([work.person.name, hours(work.effort), opening(plan, placed.start)])
+    }
+
+    row.push(finish_text(plan, placed.finish))
+    if plan.deadline(task) is some(deadline) {
+      verdict: Text = if placed.finish > deadline {
+        "MISSED by {elapsed(placed.finish - deadline)}"
+      } else {
+        "met"
+      }
+
+      row.push("{closing(plan, deadline)} {verdict}")
+    }
+
+    expect cells(rows[position + 1]) == row
+  }
+
+  chain = wording.chain(plan, expected, expected.last_task()).0
+  expect sections.last() == "What fixes the finish date, latest first\n{chain}"
+  expect text.contains(wording.delays(plan, expected))
+}
