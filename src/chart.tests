@@ -66,7 +66,17 @@ test "the rows of tasks and of people agree with a plain model, at any width" (
   span = days.ceil_div(width) * 1440
   count = (days * 1440).ceil_div(span)
   repeat = min(width / count, 3)
-  expect lines[0][left..].starts_with("|{plan.date(0)}")
+  for at, byte in bars[0].bytes {
+    if byte == '|' {
+      expect at % repeat == 0
+        and bars[0][at..].starts_with("|{plan.date(at / repeat * span / 1440)}")
+    }
+  }
+
+  weekdays =
+    List.filled_by(count, date => wording.day(plan, date)[..max(repeat - 1, 1)].pad_end(repeat))
+  expect bars[1]
+    == if span == 1440 { weekdays.join("").trim_end() } else { "{span / 1440} days to a column" }
 
   on_chain = wording.chain(plan, expected, expected.last_task()).1
   for row, task in expected.by_start() {
