@@ -17,6 +17,9 @@ pub data Leveled {
 
 // Tries each rule, and keeps the first schedule that no other one beats.
 pub fn level(project: Project) -> Leveled {
+  // A schedule's rules are about its own project, so that has to be the one that was stated.
+  claim if succeeds { identical(result.schedule.project, project) }
+
   order = project.dependency_order()
   draft_finish = draft_finish_of(project, order)
   var best: Leveled? = none, first_failure: OutOfTime? = none
@@ -95,6 +98,8 @@ fn priority(schedule: Schedule, rule: Rule, task: Size, due: Time) -> Priority {
 }
 
 fn place_all(project: Project, rule: Rule, due: [Time]) -> Schedule {
+  claim if succeeds { identical(result.project, project) }
+
   followers = project.dependency_graph().reversed()
   var schedule = Schedule.new(project), candidates = Heap<Priority>()
   var unplaced_before: List<Int> = project.tasks.map(task => task.prerequisites.size)
