@@ -64,6 +64,17 @@ test "--why traces any task" with scenarios {
   })
 }
 
+test "--daily lists the bookings in place of the report" with scenarios {
+  with_tool(() => {
+    expect run_command("--daily", input: one_task).stdout == """
+      ann
+        Mon 2027-01-04  8h of 8h  09:00-17:00 a
+        Tue 2027-01-05  1h of 8h  09:00-10:00 a
+
+      """
+  })
+}
+
 test "a reader that goes away ends the tool with 141" with scenarios {
   with_tool(() => {
     process = start_command("relaunch.plan")

@@ -91,6 +91,15 @@ test "a mistake is reported with its line" {
     == "8: bob already has hours for 2027-01-09"
 }
 
+test "a date, hours or a length that can't be read is refused, and never skipped" {
+  expect mistake_in("person bob;off 2027-02-30")
+    == "7: expected a date such as 2027-01-04, but found '2027-02-30'"
+  expect mistake_in("person bob;on 2027-01-09") == "7: 'on' needs hours such as 9:00-17:00"
+  expect mistake_in("not-before") == "6: 'not-before' needs a date"
+  expect mistake_in("milestone m;after a +2")
+    == "7: expected a length in whole minutes, such as 7.5h or 1h30m, but found '2'"
+}
+
 test "a cycle is spelled out" {
   expect mistake_in("after a") == "3: these tasks wait for each other: a after a"
   expect mistake_in("after b;milestone b;after c;milestone c;after b")

@@ -1,6 +1,21 @@
 import ./generated { Plan }
 import ./model
+import ./samples { project_of }
 import ./wording { closing, elapsed, hours, opening }
+
+test "the summary says when work toward deadlines went first" {
+  project = project_of("""
+    task a;who ann;effort 8h
+    task b;who bob;effort 40h;after a
+    task promised;who ann;effort 8h;deadline 2027-01-05 12:00
+    """)
+  expect summary(leveling.level(project)) == """
+    Finishes Tue 2027-01-12 17:00.
+    If people could be overbooked, it would finish Mon 2027-01-11 17:00.
+    Work toward deadlines went first, which did better than least room first.
+
+    """
+}
 
 // Returns the cells of a table's row that aren't empty.
 fn cells(row: Str) -> List<Text> {

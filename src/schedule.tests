@@ -46,5 +46,9 @@ test "work or a lag that runs past the end of the calendar is refused" {
     task: 0,
   }
 
+  expect in_file_order("off 2027-01-04..9999-12-31;task a;who ann;effort 1m") fails OutOfTime {
+    task: 0,
+  }
+
   expect in_file_order("milestone a;milestone b;after a +3000000d") fails OutOfTime { task: 1 }
 }

@@ -117,6 +117,7 @@ pub spec fn end_of(schedule: Schedule, task: Size) -> Int {
 }
 
 pub fn of_task(schedule: Schedule, task: Size) -> List<Stretch> {
+  require task < schedule.project.tasks.size
   claim schedule.placements[task] is some(placed)
     and has_no_holes(result, schedule.project.start, placed.finish)
   claim every stretch in result { is_true(schedule, task, stretch) }

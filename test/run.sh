@@ -26,6 +26,11 @@ echo 'deadline 2027-01-04' >> plan
 expect_exit 1 "$PROGRAM" < plan
 expect_text out 'Misses 1 deadline: a.'
 
+if [ -w /dev/full ]; then
+  expect_exit 3 sh -c '"$PROGRAM" plan > /dev/full'
+  expect_text err 'the output is incomplete'
+fi
+
 expect_exit 2 "$PROGRAM" missing
 expect_text err 'no such file or folder'
 
