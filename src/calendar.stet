@@ -108,7 +108,6 @@ pub fn Calendar.new(
       :usual
     }
 
-    prove is_rule_of(stated, rule, day)
     proof rule_lasts(stated, rule, day, changes.get(position + 1) else clock.day_count)
     worked_before = if position == 0 {
       0
@@ -241,7 +240,6 @@ pub fn Calendar.losses(self, from: Time, to: Time) -> List<Loss> {
 
   var losses = List<Loss>()
   for position in @period_at(from)..@period_at(to) + 1 {
-    invariant every loss in losses { @stated.takes_time(loss, from, to) }
     invariant every at in from..min(to, end_day(@periods, position - 1) * 1440) {
       if @stated.is_lost(at) and not @stated.special_days.has(at / 1440) {
         any loss in losses { @stated.explains(loss, at / 1440) }

@@ -54,7 +54,6 @@ pub fn trace(schedule: Schedule, last: Size) -> List<Link> {
     }
 
     invariant every i in 1..links.size { links[i - 1].follows(links[i].task) }
-    invariant every each in links { is_whole(schedule, each) }
     decreases if schedule.placements.get(task) is some(some(placed)) { placed.turn } else { 0 }
 
     link = link_of(schedule, task)

@@ -59,6 +59,7 @@ fn sittings(calendar: Calendar, booking: Booking) -> List<Sitting> {
 
   var found = List<Sitting>(), minute = booking.span.from
   while minute < booking.span.to {
+    // These are the claims, for the part of the booking that's done.
     invariant booking.span.from <= minute <= booking.span.to
     invariant every sitting in found { is_part_of(calendar.stated, booking, sitting) }
     invariant every i in 1..found.size { found[i - 1].ends() <= found[i].begins() }
@@ -76,6 +77,8 @@ fn sittings(calendar: Calendar, booking: Booking) -> List<Sitting> {
 
     length = min(shift.to - from, booking.span.to - minute)
     proof within_shift(calendar.stated, day, shift, from, from + length)
+
+    // An earlier start would have a lower number than the minute that the last sitting stopped at.
     prove if found.last() is some(last) { last.ends() <= start } by {
       minutes_in_order(calendar.stated, start, found[found.size - 1].ends())
     }

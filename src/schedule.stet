@@ -199,7 +199,6 @@ pub proof fn effort_is_within_stated_hours(schedule: Schedule, task: Size) {
       if is_worked_at(stated, placed.pieces, at) { placed.start <= at < placed.finish }
     } by {
       minutes_in_order(stated, at, placed.start)
-      minutes_in_order(stated, placed.finish, at)
     }
   }
 }

@@ -65,7 +65,7 @@ pub spec fn lets_go_last(schedule: Schedule, task: Size, before: Size) -> Bool {
     }
 }
 
-// The same, for the person's working minutes from `from` up to `to`.
+// Whether an activity is true of the person's working minutes from `from` up to `to`.
 pub spec fn is_true_of_minutes(
   schedule: Schedule,
   work: Work,
@@ -112,6 +112,8 @@ pub spec fn is_ahead(schedule: Schedule, work: Work, placed: Placement, other: S
 }
 
 // The working minute after a task's last.
+spec fn end_minute(placement: Placement) -> Int { placement.pieces.last()?.to else 0 }
+
 pub spec fn end_of(schedule: Schedule, task: Size) -> Int {
   if schedule.placements.get(task) is some(some(placed)) { end_minute(placed) } else { 0 }
 }
@@ -232,6 +234,7 @@ fn runs(schedule: Schedule, task: Size, work: Work) -> List<Run> {
       minute == end and found.size > 0 and found[found.size - 1].activity is :working(_)
     }
 
+    // Every booking so far that isn't a later task's is accounted for, so a gap really was free.
     invariant every i in 0..position {
       bookings[i].span.to <= minute
         or not went_before(schedule.placements, bookings[i].task, placement.turn + 1)
@@ -255,17 +258,8 @@ fn runs(schedule: Schedule, task: Size, work: Work) -> List<Run> {
 
     prove every run in found { is_sound(schedule, work, placement, run) }
     span = Span { from: max(minute, booking.span.from), to: booking.span.to }
-    prove runs_lead(found, earliest, span.from) and is_joined(found)
     if booking.task == task {
       prove span == booking.span
-      prove is_true_of_minutes(
-        schedule,
-        work,
-        placement,
-        span.from,
-        span.to,
-        :working(span.to - span.from),
-      )
       found.push(Run { span, activity: :working(span.to - span.from) })
     } else {
       spec before = found
@@ -281,7 +275,6 @@ fn runs(schedule: Schedule, task: Size, work: Work) -> List<Run> {
         position,
         last_queue(found),
       )
-      prove is_sound(schedule, work, placement, queue)
     }
 
     minute = span.to

@@ -17,10 +17,7 @@ pub proof fn minutes_in_order(stated: Stated, early: Int, late: Int) {
 
   decreases late
 
-  if early < late {
-    minutes_in_order(stated, early, late - 1)
-    minute_step(stated, late - 1)
-  }
+  if early < late { minutes_in_order(stated, early, late - 1) }
 }
 
 // Every minute of a stated shift counts.
@@ -30,10 +27,7 @@ pub proof fn within_shift(stated: Stated, day: Day, shift: Shift, from: Int, to:
     == stated.minutes_before(day * 1440 + from) + to - from
   decreases to
 
-  if from < to {
-    within_shift(stated, day, shift, from, to - 1)
-    minute_step(stated, day * 1440 + to - 1)
-  }
+  if from < to { within_shift(stated, day, shift, from, to - 1) }
 }
 
 spec fn end_day(periods: [Period], position: Int) -> Int {
@@ -180,6 +174,5 @@ proof fn lost_minutes(stated: Stated, from: Time, to: Time) {
   if from < to {
     lost_minutes(stated, from, to - 1)
     usual_step(stated.week, to - 1)
-    minute_step(stated, to - 1)
   }
 }

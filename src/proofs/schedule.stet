@@ -29,7 +29,6 @@ proof fn pieces_on_the_clock(stated: Stated, pieces: [Span], end: Int) {
 
   if end > 0 {
     pieces_on_the_clock(stated, pieces, end - 1)
-    minute_step(stated, end - 1)
     piece_step(pieces, stated.minutes_before(end - 1))
   }
 }

@@ -1,13 +1,11 @@
 // Terms and lemmas for the proofs in timeline.stet.
 part of timeline
 
-// The first working minute in which a task is ready, and the one after its last.
+// The first working minute in which a task is ready.
 spec fn first_minute(schedule: Schedule, work: Work, placement: Placement) -> Int {
   if work.person >= schedule.project.people.size { return 0 }
   schedule.project.people[work.person].calendar.stated.minutes_before(placement.ready.at)
 }
-
-spec fn end_minute(placement: Placement) -> Int { placement.pieces.last()?.to else 0 }
 
 spec fn runs_lead(runs: [Run], from: Int, to: Int) -> Bool {
   if runs.size == 0 { return from == to }
@@ -24,8 +22,6 @@ proof fn same_end(stated: Stated, a: Int, b: Int) {
 
   minutes_in_order(stated, a, b - 1)
   minutes_in_order(stated, b, a - 1)
-  minute_step(stated, a - 1)
-  minute_step(stated, b - 1)
 }
 
 // A run that's being built. Until its end is known, a busy one may have a piece of a task that it
@@ -112,14 +108,12 @@ proof fn gap_is_too_short(
   )
 
   agenda = schedule.agendas[work.person]
-  prove not was_taken(agenda, schedule.placements, placed.turn + 1, minute, next.span.from)
+
+  // The task skipped a free minute, which it does only if it can't be split and doesn't fit there.
   prove not was_taken(agenda, schedule.placements, placed.turn, minute, minute + 1)
   prove not covers(placed.pieces, minute)
-  prove not work.is_interruptible
   prove minute < placed.pieces[0].from
   prove was_taken(agenda, schedule.placements, placed.turn, minute, minute + work.effort)
-  prove next.span.from - minute < work.effort
-  prove next.task != task
 }
 
 proof fn queue_grows(
@@ -148,11 +142,6 @@ proof fn queue_grows(
     == named + if next.span.to == end_of(schedule, next.task) { [next.task] } else { [] }
 
   claim is_queue(schedule, work, placed, from, next.span.to, now_named)
-
-  prove is_ahead(schedule, work, placed, next.task)
-  prove every i in 0..bookings.size {
-    i == position or bookings[i].span.to <= at or bookings[i].span.to > next.span.to
-  }
 }
 
 // A queue that's followed by something else names every task in it, as a split task's pieces have
@@ -181,10 +170,9 @@ proof fn queue_ends(
   claim is_true_of_minutes(schedule, work, placed, span.from, span.to, run.activity)
 
   agenda = schedule.agendas[work.person]
-  prove not was_taken(agenda, schedule.placements, placed.turn, span.to, span.to + 1) by {
-    if next.activity is :working(_) { own_minute_was_free(schedule, task, work, placed, span.to) }
-  }
 
+  // The minute after the queue is in a gap or is the task's own, so no task ahead runs through it.
+  prove not was_taken(agenda, schedule.placements, placed.turn, span.to, span.to + 1)
   prove every booking in agenda.bookings {
     if went_before(schedule.placements, booking.task, placed.turn)
         and booking.span.from < span.to
@@ -197,28 +185,6 @@ proof fn queue_ends(
   } by {
     ends_by_free_minute(schedule, work.person, booking, placed.turn, span.to)
   }
-
-  prove was_taken(agenda, schedule.placements, placed.turn, span.to - 1, span.to)
-}
-
-proof fn own_minute_was_free(
-  schedule: Schedule,
-  task: Size,
-  work: Work,
-  placed: Placement,
-  minute: Int,
-) {
-  require task < schedule.placements.size
-    and schedule.placements[task] == placed
-    and schedule.project.tasks[task].work == work
-  require covers(placed.pieces, minute)
-  claim not was_taken(
-    schedule.agendas[work.person],
-    schedule.placements,
-    placed.turn,
-    minute,
-    minute + 1,
-  )
 }
 
 // A task that began before a minute which was still free after its turn is over by that minute.
@@ -241,13 +207,5 @@ proof fn ends_by_free_minute(
   claim booking.span.to <= end <= free
   claim any last in agenda.bookings { last.task == booking.task and last.span.to == end }
 
-  if schedule.placements[booking.task] is some(other) {
-    prove agenda.bookings.has(Booking {
-      task: booking.task,
-      span: other.pieces[other.pieces.size - 1],
-    })
-
-    prove not covers(other.pieces, free)
-    prove not was_taken(agenda, schedule.placements, other.turn, free, free + 1)
-  }
+  if schedule.placements[booking.task] is some(other) { prove not covers(other.pieces, free) }
 }
