@@ -8,6 +8,9 @@
 - **Can a task have several people?** SPEC.md doesn't say. Each task has one person, so shared work is
   written as a task for each, with a milestone after them.
 - **Is a deadline a hard limit?** It's taken as a goal. A schedule that misses one is still printed.
+- **Which tasks "actually caused" a wait for a person?** Often no single one did. A delay names every
+  task that had its pick of the person's time first and took some of the wait, even if the delayed
+  task wouldn't have fit there without it. The chain follows only the last of them.
 
 ## Rules that must always hold
 1. Nobody is booked beyond their hours on any day, or for two things at once.
@@ -24,7 +27,11 @@
   one that comes first in the file.
 - Of two schedules, the better has fewer missed deadlines, then less lateness in all, and then the
   earlier finish.
-- A delay never blames a task that only filled a gap which the delayed task couldn't use.
+- A delay never blames a task that only filled a gap which the delayed task couldn't use. A gap is
+  time that was still free when the delayed task had its pick.
+- A holiday, a leave or a special day is named only if it took usual working time from that wait or
+  work. Where absences overlap, a day is put down to the one that began first, and in a tie to a
+  holiday, and then to the one that's listed first.
 - If several prerequisites let go in the same minute, the one that's listed first is named.
 - The chain names the tasks that interrupt a link, but doesn't trace them back, since only their
   length moves the finish.

@@ -88,16 +88,38 @@ Leveling uses rules of thumb, so a schedule with an earlier finish or fewer miss
 
 ## What's proved, and what's tested
 
+The proofs begin with a project that has been read: its tasks, and each person's week, holidays,
+leaves and special days. They end with the values that are printed, and not their words.
+
 Proved, of the tasks in any schedule, whatever order they're placed in:
-- Each task is booked for exactly its effort, and in one piece unless it's interruptible.
-- Two tasks of the same person never share a working minute.
+- Each task is worked on for exactly its effort, in minutes that are within its person's stated hours,
+  and all between its start and its finish. It's in one piece unless it's interruptible.
+- Two tasks of the same person never share a minute, and a person is booked for nothing else.
 - No task starts before the project, its not-before date, or a prerequisite's finish plus its lag.
-  All its booked minutes lie between its start and its finish, as its person's calendar counts them.
+- No task could have gone earlier without moving one that was placed before it.
+- `--daily` cuts each booking into times of day that are within that day's stated shifts, don't
+  overlap, and add up to the booking.
 
-Work is booked by the numbers of a person's working minutes. That a calendar gives numbers to just the
-right minutes, so that nobody works beyond their hours, is only tested. That every task gets placed is
-checked on every run.
+Proved, of the waits behind the list of delays and the chain:
+- Every minute from the start of the project to a task's finish has one cause, and it's true. A
+  prerequisite that's named is one that lets go last. A wait for a calendar has no working minute in it.
+  A wait for a person names just the tasks that took that time, and each was placed before the task
+  that waits. A gap that's called too short is too short.
+- The chain leads with no holes from a task's finish back to the start of the project, and each link
+  waited for the next. The finish date is the latest of all the tasks' finishes.
+- Asked about a stretch of time, a calendar names only stated holidays, leaves and special days that
+  took a usual working minute from it. For each minute lost to a holiday or a leave, it names one.
 
-Also only tested: reading the file, which task is delayed, the causes of delays, the chain, and all
-that's printed. The bookings and the causes are compared with an hour-by-hour model on generated
-projects. 10,000 tasks take about a second. Time grows with the square of one person's tasks.
+That every task gets placed is checked on every run.
+
+Only tested:
+- Reading the file, including dates, weekdays and who gets which holidays.
+- Which task is delayed: room, ties and the choice among the three orders.
+- Whether a deadline is missed, the exit code, and when a project is refused for running out of time.
+- All that's printed: the words and times, the waits that the list of delays leaves out, the stretch
+  that a calendar is asked about, and the chart.
+
+On generated projects of up to 12 tasks, which may start at any minute, the order, the bookings, the
+summary, the table, the chart, the delays and every task's chain are compared with a minute-by-minute
+model. Refusals and exit codes have fixed examples. 10,000 tasks take about a second. Time grows with
+the square of one person's tasks.
