@@ -38,6 +38,20 @@ test "a task with room makes way for a tight one that isn't ready yet" {
   expect leveled_times("{tasks};interruptible")[3] == "docs Mon 04 09:00 to Tue 05 11:00"
 }
 
+test "a prerequisite with plenty of room doesn't cost a tight task its place" {
+  // tight has 4h of room and loose has 14h. key is done long before tight could start.
+  tasks = """
+    task long;who bob;effort 16h
+    task other;who bob;effort 24h;after long
+    task key;who cy;effort 1h
+    task loose;who ann;effort 18h;interruptible;deadline 2027-01-07
+    task tight;who ann;effort 4h;deadline 2027-01-06;after long
+    """
+  expect leveled_times("{tasks};after key")[3..]
+    == ["loose Mon 04 09:00 to Wed 06 15:00", "tight Wed 06 09:00 to Wed 06 13:00"]
+  expect leveled_times("{tasks};after key") == leveled_times(tasks)
+}
+
 test "the order of the file settles a tie, and the draft has everything at once" {
   leveled = level(project_of("task b;who ann;effort 8h;task a;who ann;effort 8h"))
   expect times(leveled.schedule)
