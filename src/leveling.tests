@@ -1,6 +1,8 @@
+import graph
 import ./generated { Person, Plan }
 import ./model
 import ./samples { project_of, short, times }
+import ./timeline
 
 fn leveled_times(lines: Str) -> List<Text> { times(level(project_of(lines)).schedule) }
 
@@ -150,4 +152,31 @@ test "room, ties and the choice among the orders agree with a plain model" (plan
   }
 
   expect plan.printed_slots(leveled.schedule) == expected.slots()
+}
+
+// Returns the tasks that have to go before this one, by way of any others: its prerequisites, and
+// those of its person that have less room.
+fn rightly_ahead(plan: Plan, rooms: [Int], task: Int) -> Set<Int> {
+  graph.reachable([task], later => List.filled_by(plan.size(), other => other).filter(other => {
+    plan.prerequisites(later).any(((before, _)) => before == other)
+      or (plan.work(later) is some(work)
+        and plan.work(other)?.person == work.person
+        and rooms[other] < rooms[later])
+  }))
+}
+
+test "a task waits for one with more room only if that one has to go first" (plan: Plan) {
+  leveled = plan.leveled()
+  if leveled.rule is not :least_room { return }  // The summary says so.
+  schedule = leveled.schedule
+  ready = List.filled_by(plan.size(), task => plan.minute(schedule.placement(task).ready.at))
+  rooms = model.rooms(plan, ready)
+  for task in 0..plan.size() {
+    for stretch in timeline.of_task(schedule, task) {
+      :busy(ahead) = stretch.activity else continue
+      for other in ahead {
+        expect rooms[other] <= rooms[task] or rightly_ahead(plan, rooms, task).has(other)
+      }
+    }
+  }
 }

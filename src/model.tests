@@ -54,6 +54,15 @@ pub fn Model.slots(self) -> List<Slot> {
     .sorted_by(slot => (Int(slot.person), slot.minute))
 }
 
+// Returns each task's room, given when each is ready. A milestone has none.
+pub fn rooms(plan: Plan, ready: [Int]) -> List<Int> {
+  due = due_times(plan, draft(plan).finish())
+  List.filled_by(plan.size(), task => {
+    work = plan.work(task) else return 0
+    minutes_between(plan, work.person, ready[task], due[task]) - work.effort
+  })
+}
+
 fn in_order(plan: Plan, order: Order) -> Model {
   draft_finish = draft(plan).finish()
   last_date = time.Date.parse("9999-12-31") else panic("that's a date")
