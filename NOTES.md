@@ -3,7 +3,7 @@
 ## Open questions
 - **What if delaying the task with the most room does harm?** A one-hour task with two days to spare
   can end up behind a two-week task with none, and miss its deadline. The program books the least
-  room first, as SPEC.md says. It also tries two other orders, uses one only if it's strictly better
+  room first, as SPEC.md says. It also tries three other orders, uses one only if it's strictly better
   for the deadlines or the finish date, and then says so.
 - **Can a task have several people?** SPEC.md doesn't say. Each task has one person, so shared work is
   written as a task for each, with a milestone after them.
@@ -25,6 +25,9 @@
   effort. It's due in time for every deadline that depends on it, and for the finish that the project
   would have if people could be overbooked. A tie goes to the task that's due first, and then to the
   one that comes first in the file.
+- A task that turns out to have held up one with less room gives way to it, and the project is leveled
+  again, in at most 12 passes. It keeps its place only where prerequisites and other tasks that gave
+  way put it first. The first pass is one of the other orders.
 - Of two schedules, the better has fewer missed deadlines, then less lateness in all, and then the
   earlier finish.
 - A delay never blames a task that only filled a gap which the delayed task couldn't use. A gap is

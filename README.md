@@ -114,12 +114,12 @@ That every task gets placed is checked on every run.
 
 Only tested:
 - Reading the file, including dates, weekdays and who gets which holidays.
-- Which task is delayed: room, ties and the choice among the three orders.
+- Which task is delayed: room, ties, giving way and the choice among the four orders.
 - Whether a deadline is missed, the exit code, and when a project is refused for running out of time.
 - All that's printed: the words and times, the waits that the list of delays leaves out, the stretch
   that a calendar is asked about, and the chart.
 
 On generated projects of up to 12 tasks, which may start at any minute, the order, the bookings, the
 summary, the table, the chart, the delays and every task's chain are compared with a minute-by-minute
-model. Refusals and exit codes have fixed examples. 10,000 tasks take about a second. Time grows with
-the square of one person's tasks.
+model. Refusals and exit codes have fixed examples. 10,000 tasks take one to four seconds. At worst,
+time grows with the square of the number of tasks.

@@ -1,13 +1,18 @@
 // Chooses the order in which tasks get their pick of people's time. Those that come later are the
 // ones that are delayed or split.
+import graph
 import ./clock { Time }
 import ./project { OutOfTime, Project }
 import ./schedule { Schedule }
 
 // Which task goes first. Least room is the usual rule, but it can put a short task behind a long
-// one that uses up all its room, and it values the finish date as highly as a deadline. The other
-// two rules make up for that.
-pub type Rule = least_room | soonest_due | deadlines_first
+// one that uses up all its room, and it values the finish date as highly as a deadline. The others
+// make up for that. `first_pass` is least room before any task has given way.
+pub type Rule = least_room | first_pass | soonest_due | deadlines_first
+
+// Giving way changes the room of later tasks, so it needn't ever settle. Most projects take one to
+// three passes.
+const max_passes = 12
 
 pub data Leveled {
   schedule: Schedule,
@@ -25,7 +30,7 @@ pub fn level(project: Project) -> Leveled {
   var best: Leveled? = none, first_failure: OutOfTime? = none
   for rule in Rule.all {
     horizon = if rule is :deadlines_first { clock.end_of_time } else { draft_finish }
-    schedule = place_all(project, rule, due_times(project, order, horizon)) catch failure {
+    schedule = follow(project, rule, due_times(project, order, horizon)) catch failure {
       // Someone who leaves for good may still get through their tasks in another order.
       first_failure = first_failure else failure
       continue
@@ -82,27 +87,106 @@ fn latest_start(project: Project, task: Size, due: Time) -> Time {
   calendar.time_of(first_minute) else panic("that minute comes before the due time")
 }
 
-// Of the tasks whose prerequisites are placed, the one with the lowest priority is placed next. Its
+// For each task, the tighter tasks of its person that it lets go first.
+type GivesWay = List<List<Size>>
+
+// A task competes only once its prerequisites are placed, so one with more room may have taken its
+// time by then. Under least room, that one gives way and everything is placed again.
+fn follow(project: Project, rule: Rule, due: [Time]) -> Schedule {
+  claim if succeeds { identical(result.project, project) }
+
+  var gives_way = GivesWay.filled(project.tasks.size, [])
+  var schedule = place_all(project, rule, due, gives_way)
+  if rule is not :least_room { return schedule }
+  for _ in 1..max_passes {
+    if not give_way(edit gives_way, schedule, due) { break }
+    schedule = place_all(project, rule, due, gives_way)
+  }
+
+  schedule
+}
+
+// Makes each task that held up a tighter one give way to the last such task that it can. Returns
+// whether any did.
+fn give_way(edit gives_way: GivesWay, schedule: Schedule, due: [Time]) -> Bool {
+  rooms = List.filled_by(due.size, task => room(schedule, task, due[task]))
+  for task, edit tighter in gives_way { tighter.retain(other => rooms[other] < rooms[task]) }
+
+  var gave_way = List.filled(due.size, false)
+  for task in reverse schedule.tasks_by_turn() {
+    roomier =
+      in_the_way(schedule, task, other => rooms[other] > rooms[task] and not gave_way[other])
+    if roomier.is_empty() { continue }
+    is_ahead = goes_before(schedule.project, gives_way, task)
+    for other in roomier {
+      if is_ahead[other] or gave_way[other] { continue }
+      gives_way[other].push(task)
+      gave_way[other] = true
+    }
+  }
+
+  gave_way.has(true)
+}
+
+// Of the tasks that were placed before this one and took time that it waited for, returns those
+// that match. One that's split may be there several times.
+fn in_the_way(schedule: Schedule, task: Size, matches: fn(Size) -> Bool) -> List<Size> {
+  work = schedule.project.tasks[task].work else return []
+  placement = schedule.placement(task)
+  calendar = schedule.project.people[work.person].calendar
+  agenda = schedule.agendas[work.person]
+  first = agenda.first_after(calendar.worked_before(placement.ready.at))
+  end = agenda.first_after(calendar.worked_before(placement.finish))
+  agenda.bookings[first..end].filter_map(booking => {
+    other = booking.task
+    if matches(other) and schedule.placement(other).turn < placement.turn { other } else { none }
+  })
+}
+
+// Marks the tasks that have to be placed before this one, directly or not.
+fn goes_before(project: Project, gives_way: GivesWay, last: Size) -> List<Bool> {
+  var is_marked = List.filled(project.tasks.size, false), to_visit: List<Size> = [last]
+  while to_visit.pop() is some(task) {
+    if replace(edit is_marked[task], true) { continue }
+    for before in project.tasks[task].prerequisites { to_visit.push(before.task) }
+    to_visit.extend(gives_way[task])
+  }
+
+  is_marked
+}
+
+// The task's prerequisites have to be placed. A milestone has no room, since it's never moved.
+fn room(schedule: Schedule, task: Size, due: Time) -> Int {
+  work = schedule.project.tasks[task].work else return 0
+  calendar = schedule.project.people[work.person].calendar
+  calendar.worked_between(schedule.ready(task).at, due) - work.effort
+}
+
+// Of the tasks that wait for no other to be placed, the one with the lowest priority goes next. Its
 // last part is the task, so the order of the file settles a tie.
 type Priority = (Int, Int, Size)
 
 fn priority(schedule: Schedule, rule: Rule, task: Size, due: Time) -> Priority {
   // A milestone takes nobody's time, and placing it at once lets the tasks behind it compete.
-  work = schedule.project.tasks[task].work else return (Int.min_value(), 0, task)
-  calendar = schedule.project.people[work.person].calendar
-  room = calendar.worked_between(schedule.ready(task).at, due) - work.effort
+  if schedule.project.tasks[task].work is none { return (Int.min_value(), 0, task) }
   match rule {
-    :least_room => (room, due, task)
-    :soonest_due | :deadlines_first => (due, room, task)
+    :least_room | :first_pass => (room(schedule, task, due), due, task)
+    :soonest_due | :deadlines_first => (due, room(schedule, task, due), task)
   }
 }
 
-fn place_all(project: Project, rule: Rule, due: [Time]) -> Schedule {
+fn place_all(project: Project, rule: Rule, due: [Time], gives_way: GivesWay) -> Schedule {
   claim if succeeds { identical(result.project, project) }
 
-  followers = project.dependency_graph().reversed()
+  waits_for = graph.Graph.filled_by(project.tasks.size, (edges, task) => {
+    for before in project.tasks[task].prerequisites { edges.add(before.task) }
+    for tighter in gives_way[task] { edges.add(tighter) }
+  })
+
+  followers = waits_for.reversed()
   var schedule = Schedule.new(project), candidates = Heap<Priority>()
-  var unplaced_before: List<Int> = project.tasks.map(task => task.prerequisites.size)
+  var unplaced_before: List<Int> =
+    List.filled_by(project.tasks.size, task => waits_for.successors(task).size)
   for task, count in unplaced_before {
     if count == 0 {
       candidates.push(priority(schedule, rule, task, due[task]), (a, b) => a < b)

@@ -54,6 +54,20 @@ test "a prerequisite with plenty of room doesn't cost a tight task its place" {
   expect leveled_times("{tasks};after key") == leveled_times(tasks)
 }
 
+test "giving way is undone if it puts off the finish" {
+  // The delay to b leaves d with less room than e, but bob would sit idle until d is ready.
+  leveled = level(project_of("""
+    task a;who ann;effort 24h
+    task b;who ann;effort 8h
+    task c;who ann;effort 16h;after a
+    task d;who bob;effort 24h;after b
+    task e;who bob;effort 40h;after a
+    """))
+  expect leveled.rule == :first_pass
+  expect times(leveled.schedule)[3..]
+    == ["d Thu 14 09:00 to Mon 18 17:00", "e Thu 07 09:00 to Wed 13 17:00"]
+}
+
 test "the order of the file settles a tie, and the draft has everything at once" {
   leveled = level(project_of("task b;who ann;effort 8h;task a;who ann;effort 8h"))
   expect times(leveled.schedule)

@@ -1,9 +1,10 @@
 // A slow, plain leveling of a generated project, a minute at a time. It's written from SPEC.md and
 // NOTES.md, and shares no code with the program.
+import graph
 import time
 import ./generated { Person, Plan, Slot }
 
-pub type Order = least_room | soonest_due | deadlines_first
+pub type Order = least_room | first_pass | soonest_due | deadlines_first
 
 pub data Placed { turn: Int, ready: Int, start: Int, finish: Int }
 
@@ -12,12 +13,13 @@ pub data Model {
   tasks: Map<Int, Placed>,
   booked: Map<(Person, Int), Int>,  // The task that a person does in a minute.
   draft_finish: Int,
+  gives_way: List<(Int, Int)> = [],  // A task, and a tighter one that it lets go first.
 }
 
-// Of the three orders, it takes the first that no other beats.
+// Of the four orders, it takes the first that no other beats.
 pub fn level(plan: Plan) -> Model {
   var best = in_order(plan, :least_room)
-  for order in [Order.soonest_due, :deadlines_first] {
+  for order in [Order.first_pass, :soonest_due, :deadlines_first] {
     other = in_order(plan, order)
     if other.harm(plan) < best.harm(plan) { best = other }
   }
@@ -64,11 +66,48 @@ pub fn rooms(plan: Plan, ready: [Int]) -> List<Int> {
 }
 
 fn in_order(plan: Plan, order: Order) -> Model {
+  var model = one_pass(plan, order, [])
+  if order is not :least_room { return model }
+  for _ in 2..=12 {
+    room = rooms(plan, List.filled_by(plan.size(), task => model.tasks[task].ready))
+    model.gives_way.retain(((task, tighter)) => room[tighter] < room[task])
+    kept = model.gives_way.size
+    for task in reverse model.tasks.keys() {
+      for other in model.held_up_by(plan, task) {
+        is_needed = graph.reachable([task], later => model.waits_for(plan, later)).has(other)
+        is_done = model.gives_way[kept..].any(((moved, _)) => moved == other)
+        if room[other] > room[task] and not is_needed and not is_done {
+          model.gives_way.push((other, task))
+        }
+      }
+    }
+
+    if model.gives_way.size == kept { break }
+    model = one_pass(plan, order, model.gives_way)
+  }
+
+  model
+}
+
+fn Model.held_up_by(self, plan: Plan, task: Int) -> List<Int> {
+  work = plan.work(task) else return []
+  placed = @tasks[task]
+  minutes = plan.working_minutes(work.person, placed.ready, placed.finish)
+  others = Set.of(minutes.filter_map(minute => @booked.get((work.person, minute)))).keys()
+  others.filter(other => @tasks[other].turn < placed.turn)
+}
+
+fn Model.waits_for(self, plan: Plan, task: Int) -> List<Int> {
+  plan.prerequisites(task).map(((before, _)) => before)
+    + @gives_way.filter(((loose, _)) => loose == task).map(((_, tighter)) => tighter)
+}
+
+fn one_pass(plan: Plan, order: Order, gives_way: [(Int, Int)]) -> Model {
   draft_finish = draft(plan).finish()
   last_date = time.Date.parse("9999-12-31") else panic("that's a date")
   far_off = (time.days_between(plan.date(0), last_date) + 1) * 1440
   due = due_times(plan, if order is :deadlines_first { far_off } else { draft_finish })
-  var model = Model { order, tasks: Map(), booked: Map(), draft_finish }
+  var model = Model { order, tasks: Map(), booked: Map(), draft_finish, gives_way }
   while model.candidates(plan).min_by(task => model.rank(plan, task, due[task])) is some(task) {
     model.place(plan, task)
   }
@@ -89,7 +128,7 @@ fn draft(plan: Plan) -> Model {
 
 fn Model.candidates(self, plan: Plan) -> List<Int> {
   List.filled_by(plan.size(), task => task).filter(task => {
-    not @tasks.has(task) and plan.prerequisites(task).all(((before, _)) => @tasks.has(before))
+    not @tasks.has(task) and @waits_for(plan, task).all(before => @tasks.has(before))
   })
 }
 
@@ -103,7 +142,11 @@ fn Model.ready(self, plan: Plan, task: Int) -> Int {
 fn Model.rank(self, plan: Plan, task: Int, due: Int) -> (Bool, Int, Int, Int) {
   work = plan.work(task) else return (false, 0, 0, task)
   room = minutes_between(plan, work.person, @ready(plan, task), due) - work.effort
-  if @order is :least_room { (true, room, due, task) } else { (true, due, room, task) }
+  if @order is :least_room | :first_pass {
+    (true, room, due, task)
+  } else {
+    (true, due, room, task)
+  }
 }
 
 fn Model.place(edit self, plan: Plan, task: Int) {

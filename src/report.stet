@@ -48,6 +48,7 @@ fn summary(leveled: Leveled) -> Text {
 
 table rule_note(rule: leveling.Rule) -> Str? {
   :least_room      => none
+  :first_pass      => "Some tasks went ahead of tighter ones, which did better than least room first."
   :soonest_due     => "Tasks that are due soonest went first, which did better than least room first."
   :deadlines_first => "Work toward deadlines went first, which did better than least room first."
 }

@@ -40,9 +40,16 @@ test "the summary, the table and the chain behind the finish agree with a plain 
     )
   }
 
-  better = "went first, which did better than least room first."
-  if expected.order is :soonest_due { lines.push("Tasks that are due soonest {better}") }
-  if expected.order is :deadlines_first { lines.push("Work toward deadlines {better}") }
+  better = "which did better than least room first."
+  if expected.order is :first_pass {
+    lines.push("Some tasks went ahead of tighter ones, {better}")
+  }
+
+  if expected.order is :soonest_due {
+    lines.push("Tasks that are due soonest went first, {better}")
+  }
+
+  if expected.order is :deadlines_first { lines.push("Work toward deadlines went first, {better}") }
   late = List.filled_by(plan.size(), task => task).filter(task => expected.lateness(plan, task) > 0)
   if not late.is_empty() {
     names = late.map(task => "t{task}").join(", ")

@@ -312,6 +312,10 @@ pub fn Schedule.tasks_by_start(self) -> List<Size> {
   @tasks().sorted_by(task => (@placement(task).start, @placement(task).finish))
 }
 
+pub fn Schedule.tasks_by_turn(self) -> List<Size> {
+  @tasks().sorted_by(task => @placement(task).turn)
+}
+
 // Returns the task that finishes last. In a tie it's the one that was placed last, which can't be a
 // prerequisite of the others.
 pub fn Schedule.last_task(self) -> Size {
