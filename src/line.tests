@@ -31,6 +31,11 @@ test "a second date or some hours aren't mistaken for the reason" {
   expect line("off 2027-01-04 {extra}").absence("off") fails Mistake { .. }
 }
 
+test "nor is a second date that's mistyped, or written another way" {
+  extra = each("to 2027-02-30", "2027-1-5", "-2027-01-08", "to 01/08", "13:00 - 17:00", ", 05, 06")
+  expect line("off 2027-01-04 {extra}").absence("off") fails Mistake { .. }
+}
+
 test "a range of weekdays may wrap around the week" {
   works = line("works")
   expect works.weekdays("Wed") == [2]
