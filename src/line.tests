@@ -36,6 +36,25 @@ test "nor is a second date that's mistyped, or written another way" {
   expect line("off 2027-01-04 {extra}").absence("off") fails Mistake { .. }
 }
 
+type Number = Int where 0 <= it <= 9999
+
+test "no date or time is taken as a reason, whatever its numbers and marks" (
+  a: Number,
+  b: Number,
+  year: Number?,
+) {
+  mark = each("-", "/", ".", ":", "..", "–")
+  when: Text = if year is some(first) { "{first}{mark}{a}{mark}{b}" } else { "{a}{mark}{b}" }
+  rest: Text =
+    each("{when}", "to {when}", "skiing ({when})", "-{when} ill", "- {a}", ", {a}, {b} ill")
+  expect line("off 2027-01-04 {rest}").absence("off") fails Mistake { .. }
+}
+
+test "a reason may have a number in it, and be in any script" {
+  reason = each("4th of July", "COVID-19", "Q1 2027 offsite", "- skiing", "春节 2027", "🎿")
+  expect line("off 2027-01-04 {reason}").absence("off").reason == reason
+}
+
 test "a range of weekdays may wrap around the week" {
   works = line("works")
   expect works.weekdays("Wed") == [2]
