@@ -43,5 +43,8 @@
 - Everyone is on one clock, with no zones or summer time. A night shift is written as two, one on each
   side of midnight. A project that can't be finished by the end of the year 9999 is refused.
 - Effort can't be given in days, and is never rounded: it has to come to whole minutes.
+- The reason for a holiday or a leave is refused if it looks like more dates or hours: if it has two
+  numbers with only marks between them (`01/08`, `13:00`), or a number before any word (`1 May`).
+  Dates in words, as in `until Friday` or `to 15`, are only a reason.
 - In the file, a comma counts as a space, even in a title, and a word that begins with # starts a
   comment. Names are case-sensitive. Only the first mistake is reported.

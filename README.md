@@ -57,7 +57,7 @@ whole report is in [examples/relaunch.out](examples/relaunch.out). It begins and
 
     project Garden shed                  # optional
     start 2027-01-04
-    holiday 2027-01-06 Epiphany          # for everyone: a date or FIRST..LAST, and any reason
+    holiday 2027-01-06 Epiphany          # for everyone: a date or FIRST..LAST, and a reason if you like
 
     person ann                           # with no `works` line, mon-fri 9:00-17:00
     person bob

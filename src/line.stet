@@ -1,4 +1,5 @@
 // One line of a project file: a keyword, and the values after it.
+import unicode
 import ./calendar { Absence, Hours, Shift }
 import ./clock { Day, Time, Weekday }
 
@@ -69,16 +70,30 @@ pub fn Line.absence(self, default_reason: Str) -> Absence {
   if last < first { fail @mistake("{dates} ends before it begins") }
 
   // Taking a second date or some hours as the reason would book people when they're away.
-  if rest.first_where(word => is_date_or_shift(word)) is some(extra) {
+  if find_date_or_time(rest) is some(extra) {
     fail @mistake("'{@keyword}' takes one date or one FIRST..LAST range, but found '{extra}' too")
   }
 
   Absence { first, last, reason: if rest.is_empty() { default_reason } else { rest.join(" ") } }
 }
 
-fn is_date_or_shift(word: Str) -> Bool {
-  parse_shift(word) is not none
-    or word.split_text("..").any(part => clock.parse_day(part) is not none)
+// Goes by shape, so that a mistyped date is found too: numbers with only marks between them, or a
+// bare number that no word has introduced.
+fn find_date_or_time(words: [Text]) -> Text? {
+  var is_introduced = false
+  for word in words {
+    chars = word.char_list()
+    if chars.any(c => unicode.is_letter(c)) { is_introduced = true }
+    is_bare = not is_introduced and chars.any(c => c.is_digit())
+    is_joined = chars.split_where(c => unicode.is_letter(c)).any(part => count_numbers(part) > 1)
+    if is_bare or is_joined { return word }
+  }
+
+  none
+}
+
+fn count_numbers(chars: [Char]) -> Int {
+  chars.chunks_by(c => c.is_digit()).count(run => run[0].is_digit())
 }
 
 // Reads a weekday, or a range such as mon-fri or sun-thu.
