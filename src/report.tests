@@ -17,6 +17,15 @@ test "the summary says when work toward deadlines went first" {
     """
 }
 
+test "a milestone isn't shown on the day before its not-before date" {
+  leveled =
+    leveling.level(project_of("milestone go;not-before 2027-01-11;milestone m;after go +1d"))
+  text = full(leveled, 9)
+  expect text.starts_with("Finishes Tue 2027-01-12 00:00.\n")
+  expect text.contains("      MTWTFSSMT\ngo           *\nm             *\n")
+  expect why(leveled.schedule, 0).starts_with("Why go finishes Mon 2027-01-11 00:00,")
+}
+
 // Returns the cells of a table's row that aren't empty.
 fn cells(row: Str) -> List<Text> {
   row.split_text("  ").map(cell => copy cell.trim()).filter(cell => not cell.is_empty())
