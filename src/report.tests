@@ -1,3 +1,4 @@
+import time
 import ./generated { Plan }
 import ./model
 import ./samples { project_of }
@@ -93,4 +94,26 @@ test "the summary, the table and the chain behind the finish agree with a plain 
   chain = wording.chain(plan, expected, expected.last_task()).0
   expect sections.last() == "What fixes the finish date, latest first\n{chain}"
   expect text.contains(wording.delays(plan, expected))
+}
+
+test "no milestone is shown on an earlier day than something that it waits for" (plan: Plan) {
+  leveled = plan.leveled()
+  lines = full(leveled, 10_000).lines().map(line => copy line)
+  chart = lines[(lines.find_where(line => line.has('|')) else panic("the chart has a date"))..]
+  left = chart[0].find('|') else panic("that's the line")
+  dates = List.filled_by(plan.size(), task => {
+    heading = why(leveled.schedule, task).words().map(word => copy word)  // Why t0 finishes Mon …
+    time.days_between(plan.date(0), time.Date.parse(heading[4]) else panic("that's a date"))
+  })
+
+  for task in 0..plan.size() {
+    if plan.work(task) is not none { continue }
+    expect dates[task] >= max((plan.not_before(task) else 0) / 1440, 0)
+    for (before, lag) in plan.prerequisites(task) {
+      expect dates[task] >= dates[before] + lag / 1440
+    }
+
+    row = chart.first_where(line => line.starts_with("t{task} ")) else panic("each task has a row")
+    expect row.find('*') == left + 3 * dates[task]
+  }
 }
