@@ -40,6 +40,8 @@
   length moves the finish.
 - The list of delays leaves out usual breaks of less than a day, and shortens a queue of more than
   five tasks. The chain leaves out no break between its links, and names every interruption.
+- A finish at midnight is shown as 24:00 on the day before. But a milestone that's put there by a
+  not-before date or the project's start, directly or not, is shown at 00:00 on the day that begins.
 - Everyone is on one clock, with no zones or summer time. A night shift is written as two, one on each
   side of midnight. A project that can't be finished by the end of the year 9999 is refused.
 - Effort can't be given in days, and is never rounded: it has to come to whole minutes.

@@ -20,8 +20,8 @@ const legend = """
 type Scale { first_day: Day, column_count: Int, days_per_column: Int, column_width: Int }
 
 fn Scale.new(schedule: Schedule, width: Width) -> Scale {
-  first_day = clock.day_of(min(schedule.project.start, clock.end_of_time - 1))
-  days = max(clock.closing_day(schedule.finish()) - first_day, 0) + 1
+  first_day = clock.day_of(schedule.project.start)
+  days = schedule.finish_day() - first_day + 1
   days_per_column = days.ceil_div(width)
   column_count = days.ceil_div(days_per_column)
   Scale { first_day, column_count, days_per_column, column_width: min(width / column_count, 3) }
@@ -69,14 +69,15 @@ fn Scale.heading(self) -> Text {
   text.trim_end()
 }
 
-fn Scale.milestone(self, at: Time) -> Text {
-  column = max(clock.closing_day(at) - @first_day, 0) / @days_per_column
+fn Scale.milestone(self, day: Day) -> Text {
+  column = (day - @first_day) / @days_per_column
   "*".pad_start(column * @column_width + 1)
 }
 
 pub fn draw(schedule: Schedule, width: Width) -> Text {
   scale = Scale.new(schedule, width)
   on_chain = chain.tasks_in(chain.trace(schedule, schedule.last_task()))
+  finish_days = schedule.finish_days()
   var rows: List<List<Text>> = [["", "", scale.dates()], ["", "", scale.heading()]]
   for task in schedule.tasks_by_start() {
     placement = schedule.placement(task)
@@ -89,7 +90,7 @@ pub fn draw(schedule: Schedule, width: Width) -> Text {
         scale.bar((from, to) => task_symbol(placement, person.calendar, from, to, symbol)),
       ])
     } else {
-      row.extend(["", scale.milestone(placement.finish)])
+      row.extend(["", scale.milestone(finish_days[task])])
     }
 
     if schedule.lateness(task) is not none { row[2].add(" LATE") }

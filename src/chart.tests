@@ -35,7 +35,7 @@ test "a project may take no time, even at either end of the calendar" {
 test "a task's bar shows work on just the days that it's booked" (plan: Plan) {
   schedule = plan.level()
   slots = plan.printed_slots(schedule)
-  days = max(plan.minute(schedule.finish()).ceil_div(1440), 1)
+  days = model.level(plan).last_date(plan) + 1
   chart = draw(schedule, days)
   lines = chart.lines()
   left = lines[0].find('|') else panic("the first column has a date")
@@ -62,7 +62,7 @@ test "the rows of tasks and of people agree with a plain model, at any width" (
   bars = lines.map(line => line[min(left, line.size)..])
 
   // The columns are as fine as the width allows, and a short project's are up to three wide.
-  days = max(expected.finish().ceil_div(1440), 1)
+  days = expected.last_date(plan) + 1
   span = days.ceil_div(width) * 1440
   count = (days * 1440).ceil_div(span)
   repeat = min(width / count, 3)
@@ -80,7 +80,7 @@ test "the rows of tasks and of people agree with a plain model, at any width" (
 
   on_chain = wording.chain(plan, expected, expected.last_task()).1
   for row, task in expected.by_start() {
-    var bar = " ".repeat(max(expected.tasks[task].finish - 1, 0) / span * repeat) + "*"
+    var bar = " ".repeat(expected.finish_date(plan, task) * 1440 / span * repeat) + "*"
     if plan.work(task) is some(work) {
       symbols = List.filled_by(count, column => {
         symbol = task_cell(plan, expected, task, work.person, column * span, (column + 1) * span)

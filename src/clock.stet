@@ -34,12 +34,8 @@ pub fn start_of(day: Day) -> Time { day * minutes_per_day }
 
 pub fn end_of(day: Day) -> Time { (day + 1) * minutes_per_day }
 
-// Returns the day on which something that begins at this time begins.
-pub fn day_of(at: Time) -> Day {
-  require at < end_of_time
-
-  at / minutes_per_day
-}
+// Returns the day that this time is in. The end of the calendar is in its last day.
+pub fn day_of(at: Time) -> Day { min(at / minutes_per_day, day_count - 1) }
 
 // Returns the day on which something that ends at this time ends. Midnight closes the day before.
 pub fn closing_day(at: Time) -> Day {
@@ -89,14 +85,13 @@ pub fn minute_of_day_text(minute: MinuteOfDay) -> Text {
   "{(minute / 60).zero_pad(2)}:{(minute % 60).zero_pad(2)}"
 }
 
-fn time_text(day: Day, at: Time) -> Text {
+// The time has to be in the day, or at its end.
+pub fn time_text(day: Day, at: Time) -> Text {
   "{day_text(day)} {minute_of_day_text(at - start_of(day))}"
 }
 
 // Formats a time at which something begins, so midnight is 00:00.
-pub fn start_text(at: Time) -> Text {
-  if at == end_of_time { end_text(at) } else { time_text(day_of(at), at) }
-}
+pub fn start_text(at: Time) -> Text { time_text(day_of(at), at) }
 
 // Formats a time at which something ends, so midnight is 24:00 on the day before.
 pub fn end_text(at: Time) -> Text { time_text(closing_day(at), at) }

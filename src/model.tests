@@ -36,6 +36,26 @@ pub fn Model.last_task(self) -> Int {
     else panic("there's a task")
 }
 
+// Whether a task is a milestone that a date, and no work, has put at the very start of a day.
+fn Model.opens_day(self, plan: Plan, task: Int) -> Bool {
+  finish = @tasks[task].finish
+  plan.work(task) is none
+    and finish % 1440 == 0
+    and (finish == plan.start()
+      or plan.not_before(task) == finish
+      or plan.prerequisites(task).any(((before, lag)) => {
+        @tasks[before].finish + lag == finish and @opens_day(plan, before)
+      }))
+}
+
+pub fn Model.finish_date(self, plan: Plan, task: Int) -> Int {
+  (@tasks[task].finish - if @opens_day(plan, task) { 0 } else { 1 }) / 1440
+}
+
+pub fn Model.last_date(self, plan: Plan) -> Int {
+  @tasks.map((task, _) => @finish_date(plan, task)).max() else panic("there's a task")
+}
+
 pub fn Model.lateness(self, plan: Plan, task: Int) -> Int {
   max(@tasks[task].finish - (plan.deadline(task) else return 0), 0)
 }

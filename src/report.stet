@@ -21,7 +21,7 @@ pub fn full(leveled: Leveled, chart_width: chart.Width) -> Text {
 }
 
 pub fn why(schedule: Schedule, task: Size) -> Text {
-  finish = time_text(schedule, schedule.placement(task).finish)
+  finish = clock.time_text(schedule.finish_days()[task], schedule.placement(task).finish)
   "Why {schedule.project.tasks[task].name} finishes {finish}, latest first\n{explanation.why(schedule, task)}"
 }
 
@@ -29,7 +29,7 @@ fn summary(leveled: Leveled) -> Text {
   schedule = leveled.schedule
   var text = ""
   if schedule.project.title is some(title) { text.add("{title}\n") }
-  text.add("Finishes {time_text(schedule, schedule.finish())}.\n")
+  text.add("Finishes {clock.time_text(schedule.finish_day(), schedule.finish())}.\n")
   if leveled.draft_finish < schedule.finish() {
     text.add(
       "If people could be overbooked, it would finish {clock.end_text(leveled.draft_finish)}.\n"
@@ -54,6 +54,7 @@ table rule_note(rule: leveling.Rule) -> Str? {
 }
 
 fn task_table(schedule: Schedule) -> Text {
+  finish_days = schedule.finish_days()
   var rows: List<List<Text>> = [["Task", "Who", "Effort", "Start", "Finish", "Deadline"]]
   for task in schedule.tasks_by_start() {
     stated = schedule.project.tasks[task]
@@ -62,7 +63,7 @@ fn task_table(schedule: Schedule) -> Text {
       "",
       "",
       "",
-      time_text(schedule, schedule.placement(task).finish),
+      clock.time_text(finish_days[task], schedule.placement(task).finish),
     ]
     if stated.work is some(work) {
       row[1] = schedule.project.people[work.person].name
@@ -84,9 +85,4 @@ fn task_table(schedule: Schedule) -> Text {
   }
 
   unicode.format_table(rows, [:left, :left, :right])
-}
-
-// A milestone may be reached as the project starts, which shouldn't show as the day before.
-fn time_text(schedule: Schedule, finish: clock.Time) -> Text {
-  if finish == schedule.project.start { clock.start_text(finish) } else { clock.end_text(finish) }
 }

@@ -23,7 +23,7 @@ test "a milestone isn't shown on the day before its not-before date" {
     leveling.level(project_of("milestone go;not-before 2027-01-11;milestone m;after go +1d"))
   text = full(leveled, 9)
   expect text.starts_with("Finishes Tue 2027-01-12 00:00.\n")
-  expect text.contains("      MTWTFSSMT\ngo           *\nm             *\n")
+  expect text.contains("\n         MTWTFSSMT\ngo              *\nm                *\n")
   expect why(leveled.schedule, 0).starts_with("Why go finishes Mon 2027-01-11 00:00,")
 }
 
@@ -32,8 +32,8 @@ fn cells(row: Str) -> List<Text> {
   row.split_text("  ").map(cell => copy cell.trim()).filter(cell => not cell.is_empty())
 }
 
-fn finish_text(plan: Plan, finish: Int) -> Text {
-  if finish == plan.start() { opening(plan, finish) } else { closing(plan, finish) }
+fn finish_text(plan: Plan, date: Int, finish: Int) -> Text {
+  if finish == date * 1440 { opening(plan, finish) } else { closing(plan, finish) }
 }
 
 test "the summary, the table and the chain behind the finish agree with a plain model" (
@@ -43,7 +43,9 @@ test "the summary, the table and the chain behind the finish agree with a plain 
   text = full(plan.leveled(), 72)
   sections = text.split_text("\n\n").list()
 
-  var lines: List<Text> = ["Finishes {finish_text(plan, expected.finish())}."]
+  var lines: List<Text> = [
+    "Finishes {finish_text(plan, expected.last_date(plan), expected.finish())}.",
+  ]
   if expected.draft_finish < expected.finish() {
     lines.push(
       "If people could be overbooked, it would finish {closing(plan, expected.draft_finish)}."
@@ -77,7 +79,7 @@ test "the summary, the table and the chain behind the finish agree with a plain 
       row.extend([work.person.name, hours(work.effort), opening(plan, placed.start)])
     }
 
-    row.push(finish_text(plan, placed.finish))
+    row.push(finish_text(plan, expected.finish_date(plan, task), placed.finish))
     if plan.deadline(task) is some(deadline) {
       verdict: Text = if placed.finish > deadline {
         "MISSED by {elapsed(placed.finish - deadline)}"

@@ -4,7 +4,7 @@ part proofs/schedule
 
 import ./agenda { Agenda, Booking, Span, covers, is_taken }
 import ./calendar { Stated, minute_step, minutes_in_order }
-import ./clock { Minutes, Time }
+import ./clock { Day, Minutes, Time }
 import ./project { OutOfTime, Project, Ready, Task, Work }
 
 pub data Placement {
@@ -328,6 +328,27 @@ pub fn Schedule.last_task(self) -> Size {
 }
 
 pub fn Schedule.finish(self) -> Time { @placement(@last_task()).finish }
+
+// Returns the day on which each task finishes. Midnight closes the day before, unless that would
+// put a milestone on an earlier day than something that it waits for.
+pub fn Schedule.finish_days(self) -> List<Day> {
+  var days = List<Day>.filled(@placements.size, 0)
+  for task in @tasks_by_turn() {
+    stated = @project.tasks[task]
+    var earliest = max(@project.start, stated.not_before else 0)
+    for before in stated.prerequisites {
+      earliest = max(earliest, clock.start_of(days[before.task]) + before.lag)
+    }
+
+    days[task] = max(clock.closing_day(@placement(task).finish), clock.day_of(earliest))
+  }
+
+  days
+}
+
+pub fn Schedule.finish_day(self) -> Day {
+  @finish_days().max() else panic("a project has at least one task")
+}
 
 // Returns how long after its deadline a task finishes, or none if it isn't late.
 pub fn Schedule.lateness(self, task: Size) -> Minutes? {
