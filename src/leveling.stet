@@ -18,7 +18,7 @@ pub data Leveled {
   schedule: Schedule,
   rule: Rule,
   draft_finish: Time,  // The finish if people could do any number of things at once.
-}
+} where every placement in schedule.placements { placement is not none }
 
 // Tries each rule, and keeps the first schedule that no other one beats.
 pub fn level(project: Project) -> Leveled {
@@ -37,6 +37,8 @@ pub fn level(project: Project) -> Leveled {
     }
 
     if best is some(so_far) and harm(so_far.schedule) <= harm(schedule) { continue }
+
+    // allow(slow-guard): one look at each task is little beside placing them all.
     best = Leveled { schedule, rule, draft_finish }
   }
 

@@ -327,7 +327,12 @@ pub fn Schedule.last_task(self) -> Size {
     else panic("a project has at least one task")
 }
 
-pub fn Schedule.finish(self) -> Time { @placement(@last_task()).finish }
+pub fn Schedule.finish(self) -> Time {
+  claim every placement in @placements { placement is some(placed) and placed.finish <= result }
+  claim any placement in @placements { placement is some(placed) and placed.finish == result }
+
+  @placement(@last_task()).finish
+}
 
 // Returns the day on which each task finishes. Midnight closes the day before, unless that would
 // put a milestone on an earlier day than something that it waits for.
