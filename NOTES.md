@@ -11,6 +11,13 @@
 - **Which tasks "actually caused" a wait for a person?** Often no single one did. A delay names every
   task that had its pick of the person's time first and took some of the wait, even if the delayed
   task wouldn't have fit there without it. The chain follows only the last of them.
+- **Is a wait a cause if the task would have waited anyway?** If a prerequisite finishes while the
+  task's person is on leave, both waits are named, and the chain goes on through that prerequisite
+  and marks it `#`, even if dropping it wouldn't move the finish. The chain could stop at the leave.
+- **What's to blame for a short day during a leave or a holiday?** It's put down to the special hours,
+  since they're fewer than usual, though without them there'd be none. The leave could be named.
+- **Should a project be refused only if no schedule exists?** When someone leaves for good, all four
+  orders can run out of time where another wouldn't. The message still says "can't be finished".
 
 ## Rules that must always hold
 1. Nobody is booked beyond their hours on any day, or for two things at once.
@@ -44,9 +51,10 @@
   not-before date or the project's start, directly or not, is shown at 00:00 on the day that begins.
 - Everyone is on one clock, with no zones or summer time. A night shift is written as two, one on each
   side of midnight. A project that can't be finished by the end of the year 9999 is refused.
-- Effort can't be given in days, and is never rounded: it has to come to whole minutes.
+- Effort can't be given in days, and is never rounded: it has to come to whole minutes. A length
+  has at most two decimal places.
 - The reason for a holiday or a leave is refused if it looks like more dates or hours: if it has two
   numbers with only marks between them (`01/08`, `13:00`), or a number before any word (`1 May`).
   Dates in words, as in `until Friday` or `to 15`, are only a reason.
 - In the file, a comma counts as a space, even in a title, and a word that begins with # starts a
-  comment. Names are case-sensitive. Only the first mistake is reported.
+  comment. Names are case-sensitive. Only one mistake is reported, and it needn't be the first.

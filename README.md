@@ -11,8 +11,9 @@ people that fixes the finish date.
     tmp/level examples/relaunch.plan --daily        # each person's bookings, day by day
     tmp/level --width 40 < examples/relaunch.plan   # narrower bars (72 by default)
 
-It exits with 0, or with 1 if a deadline is missed, 2 for bad input and 3 if output was lost. The
-whole report is in [examples/relaunch.out](examples/relaunch.out). It begins and ends like this:
+It exits with 0, or with 1 if a deadline is missed, 2 for bad input and 3 if output was lost
+(141 for a closed pipe). The whole report is in [examples/relaunch.out](examples/relaunch.out). It
+begins and ends like this:
 
     Website relaunch
     Finishes Fri 2027-01-15 16:00.
@@ -116,8 +117,8 @@ Only tested:
 - Reading the file, including dates, weekdays and who gets which holidays.
 - Which task is delayed: room, ties, giving way and the choice among the four orders.
 - Whether a deadline is missed, the exit code, and when a project is refused for running out of time.
-- All that's printed: the words and times, the waits that the list of delays leaves out, the stretch
-  that a calendar is asked about, and the chart.
+- All that's printed: the words, days and times, the waits that the list of delays leaves out, which
+  calendar is asked and about what stretch, and the chart.
 
 On generated projects of up to 12 tasks, which may start at any minute, the order, the bookings, the
 summary, the table, the chart, the delays and every task's chain are compared with a minute-by-minute
