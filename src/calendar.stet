@@ -213,12 +213,12 @@ pub spec fn Stated.is_lost(self, at: Int) -> Bool {
   is_in_shift(usual_hours(@week, at / 1440), at % 1440) and not @is_working(at)
 }
 
-// Whether a loss was stated, and is what sets this day's hours.
+// Whether a loss was stated, and is to blame for any time that's lost on this day. During an
+// absence, special hours can only add time.
 pub spec fn Stated.explains(self, loss: Loss, day: Day) -> Bool {
   match loss {
-    :absence(absence) =>
-      @absences.has(absence) and absence.first <= day <= absence.last and not @special_days.has(day)
-    :special_day(special) => special == day and @special_days.has(day)
+    :absence(absence) => @absences.has(absence) and absence.first <= day <= absence.last
+    :special_day(special) => special == day and @special_days.has(day) and not @is_away(day)
   }
 }
 

@@ -26,11 +26,11 @@ test "only what takes working time away is a loss" {
   leave = Absence { first: day("2027-01-11"), last: day("2027-01-13"), reason: "skiing" }
   morning: Hours = [Shift { from: 9 * 60, to: 12 * 60 }]
   special_days =
-    Map<Day, Hours>.of_pairs([(day("2027-01-10"), morning), (day("2027-01-12"), morning)])
+    Map<Day, Hours>.of(["2027-01-10", "2027-01-12", "2027-01-14"], date => (day(date), morning))
   calendar = Calendar.new(office_week, [leave, saturday], special_days)
   expect calendar.losses(at("2027-01-08", 0), at("2027-01-11", 9)) == []
   expect calendar.losses(at("2027-01-12", 9), at("2027-01-12", 12)) == []
-  expect calendar.losses(0, end_of_time) == [:absence(leave), :special_day(day("2027-01-12"))]
+  expect calendar.losses(0, end_of_time) == [:absence(leave), :special_day(day("2027-01-14"))]
 }
 
 table Pattern | hours: Hours {
@@ -42,6 +42,16 @@ table Pattern | hours: Hours {
 
 type Offset = Int where 0 <= it < 12
 
+fn absences_from(base: Day, leaves: [(Offset, Offset)]) -> List<Absence> {
+  leaves.first_items(4).map(((a, b)) => {
+    Absence { first: base + min(a, b), last: base + max(a, b), reason: "" }
+  })
+}
+
+fn special_days_from(base: Day, specials: [(Offset, Pattern)]) -> Map<Day, Hours> {
+  Map.of(specials.first_items(3), ((offset, pattern)) => (base + offset, pattern.hours))
+}
+
 // The twelve days are at the start of time, in 2027, or at the end of time.
 test "a calendar agrees with asking about each hour" (
   patterns: [Pattern; 7],
@@ -49,12 +59,8 @@ test "a calendar agrees with asking about each hour" (
   specials: List<(Offset, Pattern)>,
 ) {
   base = each(0, day("2027-01-06"), clock.day_count - 12)
-  absences = leaves.first_items(4).map(((a, b)) => {
-    Absence { first: base + min(a, b), last: base + max(a, b), reason: "" }
-  })
-
-  var special_days = Map<Day, Hours>()
-  for (offset, pattern) in specials.first_items(3) { special_days[base + offset] = pattern.hours }
+  absences = absences_from(base, leaves)
+  special_days = special_days_from(base, specials)
   calendar = Calendar.new(patterns.map(pattern => pattern.hours), absences, special_days)
 
   var count = calendar.worked_before(clock.start_of(base))
@@ -72,5 +78,26 @@ test "a calendar agrees with asking about each hour" (
 
       expect calendar.worked_before(now + 60) == count
     }
+  }
+}
+
+// This knows nothing of which cause goes with which day. It takes the hours away, and looks.
+test "special hours are blamed only if there'd be more time without them" (
+  patterns: [Pattern; 7],
+  leaves: List<(Offset, Offset)>,
+  specials: List<(Offset, Pattern)>,
+) {
+  base = day("2027-01-06")
+  week: Week = patterns.map(pattern => pattern.hours)
+  absences = absences_from(base, leaves)
+  special_days = special_days_from(base, specials)
+  calendar = Calendar.new(week, absences, special_days)
+  (from, to) = (clock.start_of(base), clock.start_of(base + 12))
+  for loss in calendar.losses(from, to) {
+    :special_day(blamed) = loss else continue
+    var others = copy special_days
+    others.retain((special, _) => special != blamed)
+    without = Calendar.new(week, absences, others)
+    expect without.worked_between(from, to) > calendar.worked_between(from, to)
   }
 }

@@ -107,7 +107,7 @@ fn person_lines(plan: Plan, model: Model, task: Int, person: Person) -> List<Lin
   all
 }
 
-// Names what sets the hours of each day on which the person works less of this time than usual.
+// Names what's to blame for each day on which the person works less of this time than usual.
 fn losses(plan: Plan, person: Person, from: Int, to: Int) -> List<Text> {
   var names = List<Text>()
   for date in from / 1440..=to / 1440 {
@@ -117,13 +117,12 @@ fn losses(plan: Plan, person: Person, from: Int, to: Int) -> List<Text> {
       continue
     }
 
-    if plan.special_shift(person, date) is not none {
+    covering = plan.absences(person).filter(away => away.first <= date <= away.last)
+    away = covering.min_by(away => away.first) else {
       names.push("special hours {plan.date(date)}")
       continue
     }
 
-    covering = plan.absences(person).filter(away => away.first <= date <= away.last)
-    away = covering.min_by(away => away.first) else panic("only an absence is left")
     until = if away.first == away.last { "" } else { "..{plan.date(away.last)}" }
     names.push_unique("{away.reason} {plan.date(away.first)}{until}")
   }
