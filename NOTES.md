@@ -14,8 +14,6 @@
 - **Is a wait a cause if the task would have waited anyway?** If a prerequisite finishes while the
   task's person is on leave, both waits are named, and the chain goes on through that prerequisite
   and marks it `#`, even if dropping it wouldn't move the finish. The chain could stop at the leave.
-- **What's to blame for a short day during a leave or a holiday?** It's put down to the special hours,
-  since they're fewer than usual, though without them there'd be none. The leave could be named.
 - **Should a project be refused only if no schedule exists?** When someone leaves for good, all four
   orders can run out of time where another wouldn't. The message still says "can't be finished".
 
@@ -26,6 +24,7 @@
 4. Only a task that's marked interruptible is split around other work.
 5. Every delay names the task, calendar or person that actually caused it.
 6. The chain behind the finish date has no holes: each link ends where the next one begins.
+7. Hours that someone adds during a holiday or a leave are never named as the cause of a delay.
 
 ## Other rules
 - A task's room is its person's working time between when it's ready and when it's due, less its
@@ -42,6 +41,9 @@
 - A holiday, a leave or a special day is named only if it took usual working time from that wait or
   work. Where absences overlap, a day is put down to the one that began first, and in a tie to a
   holiday, and then to the one that's listed first.
+- Usual time that's lost on an `on` day within a holiday or a leave is put down to that absence, with
+  its whole range of dates, and once in a line. Any other `on` day is "special hours". Nothing is named
+  for a day on which the wait or the work had as much working time as usual, even at other hours.
 - If several prerequisites let go in the same minute, the one that's listed first is named.
 - The chain names the tasks that interrupt a link, but doesn't trace them back, since only their
   length moves the finish.

@@ -109,7 +109,8 @@ Proved, of the waits behind the list of delays and the chain:
 - The chain leads with no holes from a task's finish back to the start of the project, and each link
   waited for the next. The finish date is the latest of all the tasks' finishes.
 - Asked about a stretch of time, a calendar names only stated holidays, leaves and special days that
-  took a usual working minute from it. For each minute lost to a holiday or a leave, it names one.
+  took a usual working minute from it, and never special hours that fall in a holiday or a leave. For
+  each minute lost on a day with no `on` line, it names a holiday or a leave.
 
 That every task gets placed is checked on every run.
 
@@ -117,6 +118,7 @@ Only tested:
 - Reading the file, including dates, weekdays and who gets which holidays.
 - Which task is delayed: room, ties, giving way and the choice among the four orders.
 - Whether a deadline is missed, the exit code, and when a project is refused for running out of time.
+- Whether an `on` day lost time on the whole, and which of several overlapping absences is named.
 - All that's printed: the words, days and times, the waits that the list of delays leaves out, which
   calendar is asked and about what stretch, and the chart.
 

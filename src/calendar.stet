@@ -60,7 +60,7 @@ pub spec fn Stated.minutes_before(self, at: Int) -> Int {
 
 // A run of days that follow one rule. It lasts until the next period begins.
 type Period { first: Day, rule: Rule, worked_before: Int }
-type Rule = usual | off(Absence) | special(Hours)
+type Rule = usual | off(Absence) | special(Hours, during: Absence?)
 
 pub type Calendar { week: Week, periods: List<Period>, pub readonly stated: ProofOnly<Stated> }
   claim @week == @stated.week
@@ -100,9 +100,15 @@ pub fn Calendar.new(
       ended += 1
     }
 
+    away: Absence? = if by_start.get(ended) is some(absence) and absence.first <= day {
+      absence
+    } else {
+      none
+    }
+
     rule: Rule = if special_days.get(day) is some(hours) {
-      :special(hours)
-    } else if by_start.get(ended) is some(absence) and absence.first <= day {
+      :special(hours, away)
+    } else if away is some(absence) {
       :off(absence)
     } else {
       :usual
@@ -165,7 +171,7 @@ fn Period.count_to(self, week: Week, at: Time) -> Int {
   @worked_before + match @rule {
     :usual => usual_before(week, at) - usual_before(week, start)
     :off(_) => 0
-    :special(hours) => shift_minutes_before(hours, at - start)
+    :special(hours, _) => shift_minutes_before(hours, at - start)
   }
 }
 
@@ -204,7 +210,7 @@ pub fn Calendar.hours_on(self, day: Day) -> Hours {
   match @periods[@period_at(clock.start_of(day))].rule {
     :usual => @week[clock.weekday(day)]
     :off(_) => []
-    :special(hours) => hours
+    :special(hours, _) => hours
   }
 }
 
@@ -231,7 +237,7 @@ pub fn Calendar.losses(self, from: Time, to: Time) -> List<Loss> {
   require from <= to
   claim every loss in result { @stated.takes_time(loss, from, to) }
 
-  // A special day may make up for a lost minute with another, but an absence is always named.
+  // A special day may make up for a lost minute with another, but any other is accounted for.
   claim every at in from..to {
     if @stated.is_lost(at) and not @stated.special_days.has(at / 1440) {
       any loss in result { @stated.explains(loss, at / 1440) }
@@ -270,8 +276,8 @@ fn Calendar.loss_in(self, position: Int, from: Time, to: Time) -> Loss? {
   period = @periods[position]
   loss: Loss = match period.rule {
     :usual => return none
-    :off(absence) => :absence(absence)
-    :special(_) => :special_day(period.first)
+    :off(absence) | :special(_, some(absence)) => :absence(absence)
+    :special(_, none) => :special_day(period.first)
   }
 
   start = max(from, clock.start_of(period.first))

@@ -41,16 +41,19 @@ spec fn has_edges(days: [Day], first: Day, last: Day) -> Bool {
 spec fn is_rule_of(stated: Stated, rule: Rule, day: Day) -> Bool {
   match rule {
     :usual => not stated.special_days.has(day) and not stated.is_away(day)
-    :off(absence) => not stated.special_days.has(day)
-      and stated.absences.has(absence)
-      and absence.first <= day <= absence.last
-    :special(hours) => stated.special_days.get(day) == hours
+    :off(absence) => not stated.special_days.has(day) and stated.explains(:absence(absence), day)
+    :special(hours, during) => stated.special_days.get(day) == hours
+      and if during is some(absence) {
+        stated.explains(:absence(absence), day)
+      } else {
+        not stated.is_away(day)
+      }
   }
 }
 
 spec fn rule_holds(stated: Stated, rule: Rule, first: Day, end: Int) -> Bool {
   first < end <= clock.day_count
-    and (if rule is :special(_) { end == first + 1 })
+    and (if rule is :special(_, _) { end == first + 1 })
     and every day in first..end { is_rule_of(stated, rule, day) }
 }
 
@@ -139,7 +142,7 @@ spec fn period_count(period: Period, week: Week, at: Time) -> Int {
   period.worked_before + match period.rule {
     :usual => usual_count(week, at) - usual_count(week, period.first * 1440)
     :off(_) => 0
-    :special(hours) => shift_count(hours, at - period.first * 1440)
+    :special(hours, _) => shift_count(hours, at - period.first * 1440)
   }
 }
 
@@ -148,7 +151,7 @@ proof fn period_counts(stated: Stated, period: Period, end: Int, at: Time) {
   claim period_count(period, stated.week, at) == stated.minutes_before(at)
   decreases at
 
-  if period.rule is :special(hours) { shift_step(hours, at - 1 - period.first * 1440) }
+  if period.rule is :special(hours, _) { shift_step(hours, at - 1 - period.first * 1440) }
   if at > period.first * 1440 {
     period_counts(stated, period, end, at - 1)
     usual_step(stated.week, at - 1)
