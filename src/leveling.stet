@@ -1,6 +1,10 @@
 // Chooses the order in which tasks get their pick of people's time. Those that come later are the
 // ones that are delayed or split.
+part proofs/leveling
+
 import graph
+import ./agenda { Span }
+import ./calendar { minutes_in_order }
 import ./clock { Time }
 import ./project { OutOfTime, Project }
 import ./schedule { Schedule }
@@ -20,10 +24,21 @@ pub data Leveled {
   draft_finish: Time,  // The finish if people could do any number of things at once.
 } where every placement in schedule.placements { placement is not none }
 
+// Whether a schedule has a place for all of a project's tasks. They may have come in any order.
+spec fn is_schedule_of(schedule: Schedule, project: Project) -> Bool {
+  identical(schedule.project, project)
+    and every placement in schedule.placements { placement is not none }
+}
+
+spec fn is_impossible(project: Project) -> Bool {
+  every schedule: Schedule { not is_schedule_of(schedule, project) }
+}
+
 // Tries each rule, and keeps the first schedule that no other one beats.
 pub fn level(project: Project) -> Leveled {
   // A schedule's rules are about its own project, so that has to be the one that was stated.
   claim if succeeds { identical(result.schedule.project, project) }
+  claim if fails OutOfTime(_) { is_impossible(project) }
 
   order = project.dependency_order()
   draft_finish = draft_finish_of(project, order)
@@ -53,14 +68,37 @@ fn harm(schedule: Schedule) -> (Int, Int, Int) {
 }
 
 fn draft_finish_of(project: Project, order: [Size]) -> Time {
+  claim if fails { is_impossible(project) }
+
   var finishes = List<Time>.filled(project.tasks.size, project.start)
   for task in order {
+    invariant finishes.size == project.tasks.size
+    invariant every schedule: Schedule {
+      if is_schedule_of(schedule, project) { is_no_sooner(schedule, finishes) }
+    }
+
     ready =
       project.ready(task, project.tasks[task].prerequisites.map(before => finishes[before.task]))
+    prove every schedule: Schedule {
+      if is_schedule_of(schedule, project) {
+        schedule.placements[task] is some(placed) and ready.at <= placed.ready.at
+      }
+    }
+
     finishes[task] = ready.at
     work = project.tasks[task].work else continue
     calendar = project.people[work.person].calendar
     last_minute = calendar.worked_before(ready.at) + work.effort - 1
+    prove every schedule: Schedule {
+      if is_schedule_of(schedule, project) {
+        schedule.placements[task] is some(placed) and every at: Time {
+          if placed.finish <= at { last_minute < calendar.stated.minutes_before(at) }
+        }
+      }
+    } by {
+      needs_its_effort(schedule, task, ready.at)
+    }
+
     finishes[task] = (calendar.time_of(last_minute) else fail OutOfTime { task }) + 1
   }
 
