@@ -14,8 +14,6 @@
 - **Is a wait a cause if the task would have waited anyway?** If a prerequisite finishes while the
   task's person is on leave, both waits are named, and the chain goes on through that prerequisite
   and marks it `#`, even if dropping it wouldn't move the finish. The chain could stop at the leave.
-- **Should a project be refused only if no schedule exists?** When someone leaves for good, all four
-  orders can run out of time where another wouldn't. The message still says "can't be finished".
 
 ## Rules that must always hold
 1. Nobody is booked beyond their hours on any day, or for two things at once.
@@ -25,6 +23,7 @@
 5. Every delay names the task, calendar or person that actually caused it.
 6. The chain behind the finish date has no holes: each link ends where the next one begins.
 7. Hours that someone adds during a holiday or a leave are never named as the cause of a delay.
+8. A project is said to be impossible only if it is.
 
 ## Other rules
 - A task's room is its person's working time between when it's ready and when it's due, less its
@@ -52,7 +51,8 @@
 - A finish at midnight is shown as 24:00 on the day before. But a milestone that's put there by a
   not-before date or the project's start, directly or not, is shown at 00:00 on the day that begins.
 - Everyone is on one clock, with no zones or summer time. A night shift is written as two, one on each
-  side of midnight. A project that can't be finished by the end of the year 9999 is refused.
+  side of midnight.
+- When no order fits, the refusal names the task at which least room first ran out of time.
 - Effort can't be given in days, and is never rounded: it has to come to whole minutes. A length
   has at most two decimal places.
 - The reason for a holiday or a leave is refused if it looks like more dates or hours: if it has two

@@ -87,6 +87,13 @@ A person does one task at a time, and a task can start in the minute that its pr
 A task that isn't interruptible still pauses for nights and days off, but never for other work.
 Leveling uses rules of thumb, so a schedule with an earlier finish or fewer missed deadlines may exist.
 
+The calendar ends with the year 9999. If a project wouldn't be done by then even if people could be
+overbooked, you're told that a task "can't be finished". But only four orders of the tasks are tried,
+and when someone leaves for good, they may all run out of time where another wouldn't. Then nothing is
+printed but this, with exit code 2, and a deadline on that task may help:
+
+    level: found no schedule with time for icons (bob), though one may exist
+
 ## What's proved, and what's tested
 
 The proofs begin with a project that has been read: its tasks, and each person's week, holidays,
@@ -112,17 +119,22 @@ Proved, of the waits behind the list of delays and the chain:
   took a usual working minute from it, and never special hours that fall in a holiday or a leave. For
   each minute lost on a day with no `on` line, it names a holiday or a leave.
 
+Proved, of a refusal: if a task "can't be finished", then the project has no schedule, whatever order
+its tasks are placed in.
+
 That every task gets placed is checked on every run.
 
 Only tested:
 - Reading the file, including dates, weekdays and who gets which holidays.
 - Which task is delayed: room, ties, giving way and the choice among the four orders.
-- Whether a deadline is missed, the exit code, and when a project is refused for running out of time.
+- Whether a deadline is missed, the exit code, which task a refusal names, and that a project that
+  overbooking wouldn't finish is always told so.
 - Whether an `on` day lost time on the whole, and which of several overlapping absences is named.
 - All that's printed: the words, days and times, the waits that the list of delays leaves out, which
   calendar is asked and about what stretch, and the chart.
 
 On generated projects of up to 12 tasks, which may start at any minute, the order, the bookings, the
 summary, the table, the chart, the delays and every task's chain are compared with a minute-by-minute
-model. Refusals and exit codes have fixed examples. 10,000 tasks take one to four seconds. At worst,
+model, and so is the choice between the two refusals for lack of time. Other refusals and the exit
+codes have fixed examples. 10,000 tasks take one to four seconds. At worst,
 time grows with the square of the number of tasks.

@@ -16,7 +16,7 @@ pub fn delays(schedule: Schedule) -> Text {
     stretches = timeline.of_task(schedule, task)
       .filter(stretch => not is_short_break(schedule, task, stretch))
     if stretches.all(stretch => is_plain_work(schedule, task, stretch)) { continue }
-    text.add("  {label(schedule, task)}\n")
+    text.add("  {schedule.project.label(task)}\n")
     for stretch in stretches { text.add(line(schedule, task, stretch, names_per_delay)) }
   }
 
@@ -27,7 +27,7 @@ pub fn delays(schedule: Schedule) -> Text {
 pub fn why(schedule: Schedule, task: Size) -> Text {
   var text = ""
   for link in chain.trace(schedule, task) {
-    text.add("  {label(schedule, link.task)}\n")
+    text.add("  {schedule.project.label(link.task)}\n")
     for stretch in reverse link.stretches {
       text.add(line(schedule, link.task, stretch, Int.max_value()))
     }
@@ -63,11 +63,6 @@ fn person_of(schedule: Schedule, task: Size) -> read Person {
 
 fn name(schedule: Schedule, task: Size) -> Str { schedule.project.tasks[task].name }
 
-fn label(schedule: Schedule, task: Size) -> Text {
-  is_milestone = schedule.project.tasks[task].work is none
-  "{name(schedule, task)} ({if is_milestone { "milestone" } else { person_of(schedule, task).name[..] }})"
-}
-
 fn line(schedule: Schedule, task: Size, stretch: Stretch, max_names: Int) -> Text {
   var text = "    {clock.start_text(stretch.from)} to {clock.end_text(stretch.to)}  "
   text.add(activity_text(schedule, task, stretch, max_names))
@@ -83,7 +78,7 @@ fn line(schedule: Schedule, task: Size, stretch: Stretch, max_names: Int) -> Tex
 
 fn activity_text(schedule: Schedule, task: Size, stretch: Stretch, max_names: Int) -> Text {
   match stretch.activity {
-    :prerequisite(before) => "waits for {label(schedule, before)} to finish"
+    :prerequisite(before) => "waits for {schedule.project.label(before)} to finish"
     :lag(before) => "waits out the {clock.elapsed_text(stretch.to - stretch.from)} lag after {name(schedule, before)}"
     :not_before => "waits for its not-before date"
     :off_hours => "waits for {person_of(schedule, task).name}'s calendar"

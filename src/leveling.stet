@@ -24,6 +24,9 @@ pub data Leveled {
   draft_finish: Time,  // The finish if people could do any number of things at once.
 } where every placement in schedule.placements { placement is not none }
 
+// Every rule ran out of time, the first of them at this task. Another order might not.
+pub data NoneFound { task: Size }
+
 // Whether a schedule has a place for all of a project's tasks. They may have come in any order.
 spec fn is_schedule_of(schedule: Schedule, project: Project) -> Bool {
   identical(schedule.project, project)
@@ -38,16 +41,18 @@ spec fn is_impossible(project: Project) -> Bool {
 pub fn level(project: Project) -> Leveled {
   // A schedule's rules are about its own project, so that has to be the one that was stated.
   claim if succeeds { identical(result.schedule.project, project) }
+
+  // Only the draft can show that there's no schedule at all.
   claim if fails OutOfTime(_) { is_impossible(project) }
 
   order = project.dependency_order()
   draft_finish = draft_finish_of(project, order)
-  var best: Leveled? = none, first_failure: OutOfTime? = none
+  var best: Leveled? = none, first_failure: NoneFound? = none
   for rule in Rule.all {
     horizon = if rule is :deadlines_first { clock.end_of_time } else { draft_finish }
-    schedule = follow(project, rule, due_times(project, order, horizon)) catch failure {
+    schedule = follow(project, rule, due_times(project, order, horizon)) catch OutOfTime { task } {
       // Someone who leaves for good may still get through their tasks in another order.
-      first_failure = first_failure else failure
+      first_failure = first_failure else NoneFound { task }
       continue
     }
 

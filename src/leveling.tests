@@ -1,6 +1,7 @@
 import graph
 import ./generated { Person, Plan }
 import ./model
+import ./project_file
 import ./samples { project_of, short, times }
 import ./timeline
 
@@ -127,7 +128,32 @@ test "a project is refused only if no rule can finish it" {
     task whole;who ann;effort 8h;deadline 2027-01-05 10:00
     """
   expect level(project_of(tasks)).rule == :soonest_due
-  expect level(project_of("{tasks};task more;who ann;effort 5h")) fails OutOfTime { .. }
+  expect level(project_of("{tasks};task more;who ann;effort 5h")) fails NoneFound { .. }
+}
+
+type DaysToSpare = Int where -1 <= it <= 2
+
+// Someone leaves for good, at about the time when the draft has them do their last work.
+test "a project is impossible just when overbooking wouldn't finish it" (
+  plan: Plan,
+  leaver: Person,
+  to_spare: DaysToSpare,
+) {
+  finishes = model.draft(plan).tasks.filter_map((task, placed) => {
+    if plan.work(task)?.person == leaver { placed.finish } else { none }
+  })
+
+  last_date = ((finishes.max() else return) - 1) / 1440
+  var gone = last_date + 1 + to_spare
+  if plan.special_day.0 == leaver { gone = max(gone, plan.special_day.1 + 1) }
+  head = "person {leaver.name}\n"
+  project =
+    project_file.parse(plan.text().replace(head, "{head}off {plan.date(gone)}..9999-12-31\n"))
+  if gone <= last_date {
+    expect level(project) fails OutOfTime { .. }
+  } else {
+    _ = level(project) catch NoneFound { task } { expect plan.work(task)?.person == leaver }
+  }
 }
 
 test "the printed bookings keep to hours, efforts and prerequisites" (plan: Plan) {

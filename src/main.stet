@@ -6,7 +6,7 @@ import io
 import system
 import ./chart
 import ./daily
-import ./leveling
+import ./leveling { NoneFound }
 import ./line { Mistake }
 import ./project { OutOfTime }
 import ./project_file
@@ -49,8 +49,13 @@ fn run(options: Options) -> Outcome {
     fail bad_input(if line_number is some(number) { "line {number}: {message}" } else { message })
   }
 
-  leveled = leveling.level(project) catch OutOfTime { task } {
-    fail bad_input("'{project.tasks[task].name}' can't be finished by the end of the year 9999")
+  leveled = leveling.level(project) catch failure {
+    fail bad_input(match failure {
+      OutOfTime { task } =>
+        "'{project.tasks[task].name}' can't be finished by the end of the year 9999"
+      NoneFound { task } =>
+        "found no schedule with time for {project.label(task)}, though one may exist"
+    })
   }
 
   output = view(options, leveled)

@@ -136,7 +136,7 @@ fn one_pass(plan: Plan, order: Order, gives_way: [(Int, Int)]) -> Model {
 }
 
 // The schedule if people could be overbooked.
-fn draft(plan: Plan) -> Model {
+pub fn draft(plan: Plan) -> Model {
   var model = Model { order: :least_room, tasks: Map(), booked: Map(), draft_finish: 0 }
   while model.candidates(plan).first() is some(task) {
     model.place(plan, task)

@@ -23,6 +23,12 @@ pub data Work { person: Size, effort: Effort, is_interruptible: Bool }
 // The lag is time on the wall clock that has to pass after the task finishes, as while paint dries.
 pub data Prerequisite { task: Size, lag: Minutes }
 
+// Returns a task's name with its person's, as in "icons (bob)" or "live (milestone)".
+pub fn Project.label(self, task: Size) -> Text {
+  work = @tasks[task].work else return "{@tasks[task].name} (milestone)"
+  "{@tasks[task].name} ({@people[work.person].name})"
+}
+
 // Returns a graph with an edge from each task to each of its prerequisites.
 pub fn Project.dependency_graph(self) -> graph.Graph {
   graph.Graph.of(@tasks, (edges, task) => {
