@@ -26,8 +26,20 @@ generate() {
 # it was before giving way was made fast, since speed mustn't move a booking.
 check() {
   generate "$1" "$2" > plan
-  (ulimit -t 4 && "$PROGRAM" plan > report) || { echo "$1 people, reach $2: failed, or over 4 s"; exit 1; }
-  [ "$(cksum < report)" = "$3" ] || { echo "$1 people, reach $2: the report has changed"; exit 1; }
+  if ! (ulimit -t 4 && "$PROGRAM" plan > report); then
+    echo "$1 people, reach $2: failed, or took over 4 s"
+    failures=$((failures + 1))
+  elif [ "$(cksum < report)" != "$3" ]; then
+    echo "$1 people, reach $2: the report has changed"
+    failures=$((failures + 1))
+  fi
 }
 
+failures=0
 check 50 300 "3058306531 4771672"
+check 1 300 "4023372096 4484930"
+check 5 300 "2023843281 4486241"
+check 500 300 "271881893 3676267"
+check 10 3 "753562982 4847399"
+check 50 10000 "593416820 4569465"
+[ $failures = 0 ]
