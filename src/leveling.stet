@@ -6,6 +6,7 @@ import graph
 import ./agenda { Span }
 import ./calendar { minutes_in_order }
 import ./clock { Time }
+import ./precedence { Precedence }
 import ./project { OutOfTime, Project }
 import ./schedule { Schedule }
 
@@ -157,20 +158,36 @@ fn give_way(edit gives_way: GivesWay, schedule: Schedule, due: [Time]) -> Bool {
   rooms = List.filled_by(due.size, task => room(schedule, task, due[task]))
   for task, edit tighter in gives_way { tighter.retain(other => rooms[other] < rooms[task]) }
 
-  var gave_way = List.filled(due.size, false)
+  var gave_way = List.filled(due.size, false), batch = List<HeldUp>()
   for task in reverse schedule.tasks_by_turn() {
     roomier =
       in_the_way(schedule, task, other => rooms[other] > rooms[task] and not gave_way[other])
     if roomier.is_empty() { continue }
-    is_ahead = goes_before(schedule.project, gives_way, task)
-    for other in roomier {
-      if is_ahead[other] or gave_way[other] { continue }
-      gives_way[other].push(task)
-      gave_way[other] = true
+    batch.push(HeldUp { task, roomier })
+    if batch.size == precedence.batch_size {
+      let_ahead(schedule.project, batch, edit gives_way, edit gave_way)
+      batch.clear()
     }
   }
 
+  let_ahead(schedule.project, batch, edit gives_way, edit gave_way)
   gave_way.has(true)
+}
+
+// A task, and those with more room that were in its way.
+type HeldUp { task: Size, roomier: List<Size> }
+
+// A roomier task gives way unless it just did, or has to be placed before the one that it held up.
+fn let_ahead(project: Project, batch: [HeldUp], edit gives_way: GivesWay, edit gave_way: [Bool]) {
+  var order = Precedence.new(wait_graph(project, gives_way), batch.map(held => Int(held.task)))
+  for member, held in batch {
+    for other in held.roomier {
+      if not gave_way[other] and order.put_behind(other, member) {
+        gives_way[other].push(held.task)
+        gave_way[other] = true
+      }
+    }
+  }
 }
 
 // Of the tasks that were placed before this one and took time that it waited for, returns those
@@ -188,16 +205,12 @@ fn in_the_way(schedule: Schedule, task: Size, matches: fn(Size) -> Bool) -> List
   })
 }
 
-// Marks the tasks that have to be placed before this one, directly or not.
-fn goes_before(project: Project, gives_way: GivesWay, last: Size) -> List<Bool> {
-  var is_marked = List.filled(project.tasks.size, false), to_visit: List<Size> = [last]
-  while to_visit.pop() is some(task) {
-    if replace(edit is_marked[task], true) { continue }
-    for before in project.tasks[task].prerequisites { to_visit.push(before.task) }
-    to_visit.extend(gives_way[task])
-  }
-
-  is_marked
+// Returns a graph with an edge from each task to each that has to be placed before it.
+fn wait_graph(project: Project, gives_way: GivesWay) -> graph.Graph {
+  graph.Graph.filled_by(project.tasks.size, (edges, task) => {
+    for before in project.tasks[task].prerequisites { edges.add(before.task) }
+    for tighter in gives_way[task] { edges.add(tighter) }
+  })
 }
 
 // The task's prerequisites have to be placed. A milestone has no room, since it's never moved.
@@ -223,11 +236,7 @@ fn priority(schedule: Schedule, rule: Rule, task: Size, due: Time) -> Priority {
 fn place_all(project: Project, rule: Rule, due: [Time], gives_way: GivesWay) -> Schedule {
   claim if succeeds { identical(result.project, project) }
 
-  waits_for = graph.Graph.filled_by(project.tasks.size, (edges, task) => {
-    for before in project.tasks[task].prerequisites { edges.add(before.task) }
-    for tighter in gives_way[task] { edges.add(tighter) }
-  })
-
+  waits_for = wait_graph(project, gives_way)
   followers = waits_for.reversed()
   var schedule = Schedule.new(project), candidates = Heap<Priority>()
   var unplaced_before: List<Int> =
