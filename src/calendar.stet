@@ -62,8 +62,17 @@ pub spec fn Stated.minutes_before(self, at: Int) -> Int {
 type Period { first: Day, rule: Rule, worked_before: Int }
 type Rule = usual | off(Absence) | special(Hours, during: Absence?)
 
-pub type Calendar { week: Week, periods: List<Period>, pub readonly stated: ProofOnly<Stated> }
-  claim @week == @stated.week
+// A usual week, with the working minutes in its first 0 to 7 days. Placing a task counts minutes
+// dozens of times, so they're added up just once.
+type CountedWeek { hours: Week, totals: List<Int> }
+  claim @totals.size == 8 and every days in 0..8 { @totals[days] == days_count(@hours, days) }
+
+pub type Calendar {
+  week: CountedWeek,
+  periods: List<Period>,
+  pub readonly stated: ProofOnly<Stated>,
+}
+  claim @week.hours == @stated.week
 
   // The periods are in order, the first begins on day 0, and each is as stated until the next.
   claim @periods.size > 0 and @periods[0].first == 0
@@ -82,6 +91,7 @@ pub fn Calendar.new(
   claim identical(result.stated, Stated { week: old week, absences, special_days })
 
   spec stated = Stated { week, absences, special_days }
+  counted = CountedWeek.new(week)
   by_start = absences.sorted_by(absence => absence.first)
   changes = rule_changes(absences, special_days.keys())
   var periods = List<Period>(), ended = 0
@@ -119,13 +129,13 @@ pub fn Calendar.new(
       0
     } else {
       proof period_counts(stated, periods[position - 1], day, day * 1440)
-      periods[position - 1].count_to(week, clock.start_of(day))
+      periods[position - 1].count_to(counted, clock.start_of(day))
     }
 
     periods.push(Period { first: day, rule, worked_before })
   }
 
-  Calendar { week, periods, stated: proof_only(stated) }
+  Calendar { week: counted, periods, stated: proof_only(stated) }
 }
 
 // Returns day 0 and each day whose rule may differ from that of the day before, in order.
@@ -164,8 +174,8 @@ pub fn Calendar.worked_before(self, at: Time) -> Int {
 }
 
 // The time has to be in the period, or at its end.
-fn Period.count_to(self, week: Week, at: Time) -> Int {
-  claim result == period_count(self, week, at)
+fn Period.count_to(self, week: CountedWeek, at: Time) -> Int {
+  claim result == period_count(self, week.hours, at)
 
   start = clock.start_of(@first)
   @worked_before + match @rule {
@@ -208,7 +218,7 @@ pub fn Calendar.hours_on(self, day: Day) -> Hours {
   claim result == @stated.hours_on(day)
 
   match @periods[@period_at(clock.start_of(day))].rule {
-    :usual => @week[clock.weekday(day)]
+    :usual => @week.hours[clock.weekday(day)]
     :off(_) => []
     :special(hours, _) => hours
   }
@@ -300,24 +310,28 @@ fn Calendar.period_at(self, at: Time) -> Int {
   @periods.partition_point(period => clock.start_of(period.first) <= at) - 1
 }
 
-// Counts the minutes that the usual week has between a fixed Monday and a time.
-fn usual_before(week: Week, at: Time) -> Int {
-  claim result == usual_count(week, at)
+fn CountedWeek.new(take hours: Week) -> CountedWeek {
+  claim result.hours == old hours
 
-  days = at / minutes_per_day + clock.first_weekday
-  var total = shift_minutes_before(week[days % 7], at % minutes_per_day)
-  for weekday, hours in week {
-    invariant total
-      == shift_count(week[days % 7], at % 1440)
-        + days / 7 * days_count(week, weekday)
-        + days_count(week, min(weekday, days % 7))
+  var totals: List<Int> = [0]
+  for weekday, shifts in hours {
+    invariant totals.size == weekday + 1
+    invariant every days in 0..totals.size { totals[days] == days_count(hours, days) }
 
-    times = days / 7 + if weekday < days % 7 { 1 } else { 0 }
-    total += times * shift_minutes_before(hours, minutes_per_day)
+    totals.push(totals[weekday] + shift_minutes_before(shifts, minutes_per_day))
   }
 
-  proof whole_weeks(week, days)
-  total
+  CountedWeek { hours, totals }
+}
+
+// Counts the minutes that the usual week has between a fixed Monday and a time.
+fn usual_before(week: CountedWeek, at: Time) -> Int {
+  claim result == usual_count(week.hours, at)
+
+  days = at / minutes_per_day + clock.first_weekday
+  today = shift_minutes_before(week.hours[days % 7], at % minutes_per_day)
+  proof whole_weeks(week.hours, days)
+  days / 7 * week.totals[7] + week.totals[days % 7] + today
 }
 
 fn shift_minutes_before(hours: [Shift], minute: Int) -> Int {
