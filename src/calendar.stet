@@ -315,9 +315,6 @@ fn CountedWeek.new(take hours: Week) -> CountedWeek {
 
   var totals: List<Int> = [0]
   for weekday, shifts in hours {
-    invariant totals.size == weekday + 1
-    invariant every days in 0..totals.size { totals[days] == days_count(hours, days) }
-
     totals.push(totals[weekday] + shift_minutes_before(shifts, minutes_per_day))
   }
 

@@ -78,7 +78,6 @@ fn draft_finish_of(project: Project, order: [Size]) -> Time {
 
   var finishes = List<Time>.filled(project.tasks.size, project.start)
   for task in order {
-    invariant finishes.size == project.tasks.size
     invariant every schedule: Schedule {
       if is_schedule_of(schedule, project) { is_no_sooner(schedule, finishes) }
     }

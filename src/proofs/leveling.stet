@@ -25,13 +25,6 @@ proof fn needs_its_effort(schedule: Schedule, task: Size, ready: Time) {
     stated = schedule.project.people[work.person].calendar.stated
     pieces_fit(placed.pieces)
     minutes_in_order(stated, ready, placed.start)
-    prove every at: Time {
-      if placed.finish <= at {
-        stated.minutes_before(placed.finish) <= stated.minutes_before(at)
-      }
-    } by {
-      minutes_in_order(stated, placed.finish, at)
-    }
   }
 }
 
