@@ -1,19 +1,7 @@
 # Notes
 
 ## Open questions
-- **What if delaying the task with the most room does harm?** A one-hour task with two days to spare
-  can end up behind a two-week task with none, and miss its deadline. The program books the least
-  room first, as SPEC.md says. It also tries three other orders, uses one only if it's strictly better
-  for the deadlines or the finish date, and then says so.
-- **Can a task have several people?** SPEC.md doesn't say. Each task has one person, so shared work is
-  written as a task for each, with a milestone after them.
-- **Is a deadline a hard limit?** It's taken as a goal. A schedule that misses one is still printed.
-- **Which tasks "actually caused" a wait for a person?** Often no single one did. A delay names every
-  task that had its pick of the person's time first and took some of the wait, even if the delayed
-  task wouldn't have fit there without it. The chain follows only the last of them.
-- **Is a wait a cause if the task would have waited anyway?** If a prerequisite finishes while the
-  task's person is on leave, both waits are named, and the chain goes on through that prerequisite
-  and marks it `#`, even if dropping it wouldn't move the finish. The chain could stop at the leave.
+None.
 
 ## Rules that must always hold
 1. Nobody is booked beyond their hours on any day, or for two things at once.
@@ -26,6 +14,10 @@
 8. A project is said to be impossible only if it is.
 
 ## Other rules
+- A task has one person. Shared work is written as a task for each, with a milestone after them.
+- A deadline is a goal. A schedule that misses one is still printed.
+- The task with the least room is booked first. Three other orders are tried too, and no more. One of
+  them is used only if it's strictly better, and the summary then says so.
 - A task's room is its person's working time between when it's ready and when it's due, less its
   effort. It's due in time for every deadline that depends on it, and for the finish that the project
   would have if people could be overbooked. A tie goes to the task that's due first, and then to the
@@ -35,6 +27,8 @@
   way put it first. The first pass is one of the other orders.
 - Of two schedules, the better has fewer missed deadlines, then less lateness in all, and then the
   earlier finish.
+- A wait for a person names every task that had its pick of their time first and took some of the wait,
+  even if the delayed task wouldn't have fit there without it. The chain follows only the last of them.
 - A delay never blames a task that only filled a gap which the delayed task couldn't use. A gap is
   time that was still free when the delayed task had its pick.
 - A holiday, a leave or a special day is named only if it took usual working time from that wait or
@@ -44,6 +38,8 @@
   its whole range of dates, and once in a line. Any other `on` day is "special hours". Nothing is named
   for a day on which the wait or the work had as much working time as usual, even at other hours.
 - If several prerequisites let go in the same minute, the one that's listed first is named.
+- The chain traces every wait. If a prerequisite finishes during the next person's leave, both waits
+  are named, and the chain goes on through that prerequisite and marks it `#`.
 - The chain names the tasks that interrupt a link, but doesn't trace them back, since only their
   length moves the finish.
 - The list of delays leaves out usual breaks of less than a day, and shortens a queue of more than

@@ -54,6 +54,9 @@ begins and ends like this:
         Mon 2027-01-04 00:00 to Mon 2027-01-04 09:00  waits for bob's calendar: outside working hours
         goes back to the start of the project
 
+The chain traces every wait, so speeding up a task that's on it may gain nothing. If a prerequisite
+finishes during the next person's leave, it's still marked `#`, but they'd be back no sooner.
+
 ## The project file
 
     project Garden shed                  # optional
@@ -136,5 +139,8 @@ Only tested:
 On generated projects of up to 12 tasks, which may start at any minute, the order, the bookings, the
 summary, the table, the chart, the delays and every task's chain are compared with a minute-by-minute
 model, and so is the choice between the two refusals for lack of time. Other refusals and the exit
-codes have fixed examples. 10,000 tasks take one to four seconds. At worst,
-time grows with the square of the number of tasks.
+codes have fixed examples.
+
+10,000 tasks take up to about two seconds, and a test holds six shapes of random project to four. With
+50 people and up to two prerequisites for each task, they take 1.3 s. At worst, time grows with the
+square of the number of tasks: 20,000 for 100 people take 4 s, and 80,000 for 400 take 45 s.
