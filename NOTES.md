@@ -5,13 +5,17 @@ None.
 
 ## Rules that must always hold
 1. Nobody is booked beyond their hours on any day, or for two things at once.
-2. Each task receives exactly its stated effort.
-3. No task starts before its prerequisites allow.
+2. Each task receives exactly its stated effort, or exactly what's left if it has begun.
+3. No task starts before its prerequisites and their lags allow.
 4. Only a task that's marked interruptible is split around other work.
 5. Every delay names the task, calendar or person that actually caused it.
-6. The chain behind the finish date has no holes: each link ends where the next one begins.
+6. The chain behind the finish date has no holes: each link ends where the next one begins, back to
+   the project's start or, in a replan, to today.
 7. Hours that someone adds during a holiday or a leave are never named as the cause of a delay.
 8. A project is said to be impossible only if it is.
+9. The past is never rewritten: nothing is booked before today, and a done task keeps its stated
+   finish and gets no work.
+10. Unless a begun task is interruptible, its person does nothing else first.
 
 ## Other rules
 - A task has one person. Shared work is written as a task for each, with a milestone after them.
@@ -25,6 +29,8 @@ None.
 - A task that turns out to have held up one with less room gives way to it, and the project is leveled
   again, in at most 12 passes. It keeps its place only where prerequisites and other tasks that gave
   way put it first. The first pass is one of the other orders.
+- Begun tasks that can't be split are booked before all others in every order, in the order of the
+  file, and never give way. In a replan, no work is ready before today, so room counts from then.
 - Of two schedules, the better has fewer missed deadlines, then less lateness in all, and then the
   earlier finish.
 - A wait for a person names every task that had its pick of their time first and took some of the wait,
@@ -46,6 +52,13 @@ None.
   five tasks. The chain leaves out no break between its links, and names every interruption.
 - A finish at midnight is shown as 24:00 on the day before. But a milestone that's put there by a
   not-before date or the project's start, directly or not, is shown at 00:00 on the day that begins.
+  So is a task that was done in the very minute that such a date allowed it to start.
+- A task may be done in the very minute that it was allowed to start, and may have begun if that
+  minute is today. A task that's done or begun still needs its `who` and `effort` lines.
+- A mistake in a task's progress is reported at its `done` or `left` line. If it's behind a milestone
+  that isn't done, that milestone is named, and not what the milestone waits for.
+- If today has a time of day, the chart and `--daily` still count all of that day's hours as the
+  person's, as they do on the day of the start.
 - Everyone is on one clock, with no zones or summer time. A night shift is written as two, one on each
   side of midnight.
 - When no order fits, the refusal names the task at which least room first ran out of time.
