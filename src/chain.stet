@@ -1,4 +1,4 @@
-// Traces a task's finish back to the start of the project.
+// Traces a task's finish back to today, or else to the start of the project.
 import ./schedule { Schedule, went_before }
 import ./timeline { Stretch, finishes_at, has_no_holes, is_ahead, is_true, lets_go_last }
 
@@ -10,7 +10,7 @@ pub type Handover = prerequisite(Size) | person(Size)
 
 // A link leads, with no holes and with true causes, from the finish of the task that it waited for
 // to its own finish. That's the last task that it waited for before its start. If there's none, it
-// leads from the start of the project.
+// leads from today, or else from the start of the project.
 pub spec fn is_whole(schedule: Schedule, link: Link) -> Bool {
   opaque
   some(some(placed)) = schedule.placements.get(link.task) else return false
@@ -18,7 +18,7 @@ pub spec fn is_whole(schedule: Schedule, link: Link) -> Bool {
     is_true(schedule, link.task, stretch) and not is_handover(stretch, placed.start)
   })
     and match link.waited_for {
-      none => has_no_holes(link.stretches, schedule.project.start, placed.finish)
+      none => has_no_holes(link.stretches, schedule.project.now(), placed.finish)
       some(:prerequisite(before)) => lets_go_last(schedule, link.task, before)
         and schedule.placements[before] is some(earlier)
         and has_no_holes(link.stretches, earlier.finish, placed.finish)
@@ -40,10 +40,11 @@ spec fn Link.follows(self, task: Size) -> Bool {
 
 // Returns the links, latest first.
 pub fn trace(schedule: Schedule, last: Size) -> List<Link> {
+  require not schedule.is_done(last)
   claim terminates
   claim result.size > 0 and result[0].task == last and result[result.size - 1].waited_for is none
   claim every i in 1..result.size { result[i - 1].follows(result[i].task) }
-  claim every link in result { is_whole(schedule, link) }
+  claim every link in result { is_whole(schedule, link) and not schedule.is_done(link.task) }
 
   var links = List<Link>(), task = last
   loop {

@@ -23,9 +23,9 @@ test "the chain doesn't follow an interruption, whose timing makes no difference
 
 test "a chain has no holes, and each link waited for the next" (plan: Plan) {
   schedule = plan.level()
-  for last in 0..plan.size() {
+  for last in plan.remaining() {
     links = trace(schedule, last)
-    var now = schedule.project.start
+    var now = schedule.project.today else schedule.project.start
     for position, link in reverse links {
       for stretch in link.stretches {
         expect stretch.from == now

@@ -1,4 +1,5 @@
-// Draws a schedule as a bar chart, with a row for each task and then one for each person.
+// Draws a schedule as a bar chart, with a row for each task that isn't done and then one for each
+// person.
 import unicode
 import ./agenda { Span }
 import ./calendar { Calendar }
@@ -20,7 +21,7 @@ const legend = """
 type Scale { first_day: Day, column_count: Int, days_per_column: Int, column_width: Int }
 
 fn Scale.new(schedule: Schedule, width: Width) -> Scale {
-  first_day = clock.day_of(schedule.project.start)
+  first_day = clock.day_of(schedule.project.now())
   days = schedule.finish_day() - first_day + 1
   days_per_column = days.ceil_div(width)
   column_count = days.ceil_div(days_per_column)
@@ -79,7 +80,7 @@ pub fn draw(schedule: Schedule, width: Width) -> Text {
   on_chain = chain.tasks_in(chain.trace(schedule, schedule.last_task()))
   finish_days = schedule.finish_days()
   var rows: List<List<Text>> = [["", "", scale.dates()], ["", "", scale.heading()]]
-  for task in schedule.tasks_by_start() {
+  for task in schedule.remaining_by_start() {
     placement = schedule.placement(task)
     var row: List<Text> = [schedule.project.tasks[task].name]
     if schedule.project.tasks[task].work is some(work) {

@@ -33,17 +33,20 @@ test "a project may take no time, even at either end of the calendar" {
 }
 
 test "a task's bar shows work on just the days that it's booked" (plan: Plan) {
+  if plan.remaining().is_empty() { return }  // The report has no chart.
   schedule = plan.level()
   slots = plan.printed_slots(schedule)
-  days = model.level(plan).last_date(plan) + 1
+  first_date = plan.now() / 1440
+  days = model.level(plan).last_date(plan) - first_date + 1
   chart = draw(schedule, days)
   lines = chart.lines()
   left = lines[0].find('|') else panic("the first column has a date")
-  for position, task in schedule.tasks_by_start() {
+  for position, task in schedule.remaining_by_start() {
     row = lines[position + 2]
     for day in 0..days {
       is_drawn = row.get(left + day) is some('#' | '=')
-      expect is_drawn == slots.any(slot => slot.task == task and slot.minute / 1440 == day)
+      expect is_drawn
+        == slots.any(slot => slot.task == task and slot.minute / 1440 == first_date + day)
     }
   }
 }
@@ -54,6 +57,7 @@ test "the rows of tasks and of people agree with a plain model, at any width" (
   plan: Plan,
   width: AnyWidth,
 ) {
+  if plan.remaining().is_empty() { return }  // The report has no chart.
   schedule = plan.level()
   expected = model.level(plan)
   chart = draw(schedule, width)
@@ -62,28 +66,33 @@ test "the rows of tasks and of people agree with a plain model, at any width" (
   bars = lines.map(line => line[min(left, line.size)..])
 
   // The columns are as fine as the width allows, and a short project's are up to three wide.
-  days = expected.last_date(plan) + 1
+  first_date = plan.now() / 1440
+  days = expected.last_date(plan) - first_date + 1
   span = days.ceil_div(width) * 1440
   count = (days * 1440).ceil_div(span)
   repeat = min(width / count, 3)
   for at, byte in bars[0].bytes {
     if byte == '|' {
       expect at % repeat == 0
-        and bars[0][at..].starts_with("|{plan.date(at / repeat * span / 1440)}")
+        and bars[0][at..].starts_with("|{plan.date(first_date + at / repeat * span / 1440)}")
     }
   }
 
-  weekdays =
-    List.filled_by(count, date => wording.day(plan, date)[..max(repeat - 1, 1)].pad_end(repeat))
+  weekdays = List.filled_by(
+    count,
+    date => wording.day(plan, first_date + date)[..max(repeat - 1, 1)].pad_end(repeat),
+  )
   expect bars[1]
     == if span == 1440 { weekdays.join("").trim_end() } else { "{span / 1440} days to a column" }
 
+  edges = List.filled_by(count + 1, column => first_date * 1440 + column * span)
   on_chain = wording.chain(plan, expected, expected.last_task()).1
-  for row, task in expected.by_start() {
-    var bar = " ".repeat(expected.finish_date(plan, task) * 1440 / span * repeat) + "*"
+  for row, task in expected.by_start().filter(task => not plan.is_done(task)) {
+    var bar =
+      " ".repeat((expected.finish_date(plan, task) - first_date) * 1440 / span * repeat) + "*"
     if plan.work(task) is some(work) {
       symbols = List.filled_by(count, column => {
-        symbol = task_cell(plan, expected, task, work.person, column * span, (column + 1) * span)
+        symbol = task_cell(plan, expected, task, work.person, edges[column], edges[column + 1])
         (if symbol == "=" and on_chain.has(task) { "#" } else { symbol }).repeat(repeat)
       })
 
@@ -95,9 +104,9 @@ test "the rows of tasks and of people agree with a plain model, at any width" (
   }
 
   for person in Person.all {
-    row = 3 + plan.size() + Int(person)
+    row = 3 + plan.remaining().size + Int(person)
     symbols = List.filled_by(count, column => {
-      person_cell(plan, expected, person, column * span, (column + 1) * span).repeat(repeat)
+      person_cell(plan, expected, person, edges[column], edges[column + 1]).repeat(repeat)
     })
 
     expect lines[row][..left].trim() == person.name and bars[row] == symbols.join("")

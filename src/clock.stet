@@ -96,8 +96,9 @@ pub fn start_text(at: Time) -> Text { time_text(day_of(at), at) }
 // Formats a time at which something ends, so midnight is 24:00 on the day before.
 pub fn end_text(at: Time) -> Text { time_text(closing_day(at), at) }
 
-// Formats a length of working time, as in 36h or 1h30m.
-pub fn hours_text(length: Minutes) -> Text {
+// Formats a length of working time, as in 36h or 1h30m. Several people's time may add up to more
+// than the calendar holds.
+pub fn hours_text(length: Size) -> Text {
   hours = length / 60
   minutes = length % 60
   if minutes == 0 { "{hours}h" } else if hours == 0 { "{minutes}m" } else { "{hours}h{minutes}m" }

@@ -12,7 +12,7 @@ const names_per_delay = 5
 // Lists each task that waits for something, with its waits. It's empty if no task does.
 pub fn delays(schedule: Schedule) -> Text {
   var text = ""
-  for task in schedule.tasks_by_start() {
+  for task in schedule.remaining_by_start() {
     stretches = timeline.of_task(schedule, task)
       .filter(stretch => not is_short_break(schedule, task, stretch))
     if stretches.all(stretch => is_plain_work(schedule, task, stretch)) { continue }
@@ -23,7 +23,7 @@ pub fn delays(schedule: Schedule) -> Text {
   if text.is_empty() { text } else { "Delays\n{text}" }
 }
 
-// Lists the chain that fixes a task's finish, from that finish back to the start of the project.
+// Lists the chain that fixes the finish of a task that isn't done, latest first.
 pub fn why(schedule: Schedule, task: Size) -> Text {
   var text = ""
   for link in chain.trace(schedule, task) {
@@ -36,6 +36,7 @@ pub fn why(schedule: Schedule, task: Size) -> Text {
       some(:prerequisite(before)) => "waited for its prerequisite {name(schedule, before)}"
       some(:person(before)) =>
         "waited for {person_of(schedule, before).name} to finish {name(schedule, before)}"
+      none if schedule.project.today is not none => "goes back to today"
       none => "goes back to the start of the project"
     }
 
@@ -79,7 +80,8 @@ fn line(schedule: Schedule, task: Size, stretch: Stretch, max_names: Int) -> Tex
 fn activity_text(schedule: Schedule, task: Size, stretch: Stretch, max_names: Int) -> Text {
   match stretch.activity {
     :prerequisite(before) => "waits for {schedule.project.label(before)} to finish"
-    :lag(before) => "waits out the {clock.elapsed_text(stretch.to - stretch.from)} lag after {name(schedule, before)}"
+    :lag(before) =>
+      "waits out the {clock.elapsed_text(before.lag)} lag after {name(schedule, before.task)}"
     :not_before => "waits for its not-before date"
     :off_hours => "waits for {person_of(schedule, task).name}'s calendar"
     :busy(tasks) => "waits for {person_of(schedule, task).name}, who is busy with {names(schedule, tasks, max_names)}"

@@ -46,7 +46,7 @@ test "the delays and every task's chain read as a plain model says" (plan: Plan)
   schedule = plan.level()
   expected = model.level(plan)
   expect delays(schedule) == wording.delays(plan, expected)
-  for task in 0..plan.size() {
+  for task in plan.remaining() {
     expect why(schedule, task) == wording.chain(plan, expected, task).0
   }
 }

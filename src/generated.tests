@@ -55,6 +55,7 @@ pub data Plan {
   is_listed_backward: Bool,  // Whether prerequisites come later in the file.
   first_day: FirstDay,
   start_time: (Hour, Minute),
+  replanned: When?,
   weeks: [Week; 3],
   holiday: Date,
   leaves: [(Person, Date, Date); 2],
@@ -74,6 +75,11 @@ fn Plan.minute_of(self, when: When, default: Int) -> Int {
 }
 
 pub fn Plan.start(self) -> Int { @minutes(@start_time.0, @start_time.1) }
+
+// One that's drawn before the start is at the start.
+pub fn Plan.today(self) -> Int? { max(@minute_of(try @replanned, 0), @start()) }
+
+pub fn Plan.now(self) -> Int { @today() else @start() }
 
 pub fn Plan.size(self) -> Int { min(@others.size, 11) + 1 }
 
@@ -99,6 +105,25 @@ pub fn Plan.prerequisites(self, task: Int) -> List<(Int, Int)> {
 pub fn Plan.not_before(self, task: Int) -> Int? { @minute_of(try @draft(task).not_before, 0) }
 
 pub fn Plan.deadline(self, task: Int) -> Int? { @minute_of(try @draft(task).deadline, 1440) }
+
+// Returns when a task was allowed to start, if its prerequisites are done and that time has come.
+fn Plan.allowed_at(self, task: Int) -> Int? {
+  today = try @today()
+  var allowed = max(@start(), @not_before(task) else 0)
+  for (before, lag) in @prerequisites(task) { allowed = max(allowed, (try @done_at(before)) + lag) }
+  if allowed <= today { allowed } else { none }
+}
+
+pub fn Plan.done_at(self, task: Int) -> Int? {
+  if @draft(task).work is none { @allowed_at(task) } else { none }
+}
+
+pub fn Plan.is_done(self, task: Int) -> Bool { @done_at(task) is not none }
+
+// Returns the tasks and milestones that aren't done.
+pub fn Plan.remaining(self) -> List<Int> {
+  List.filled_by(@size(), task => task).filter(task => not @is_done(task))
+}
 
 // Returns the holiday and then the person's leaves, which may overlap.
 pub fn Plan.absences(self, person: Person) -> List<Away> {
@@ -156,8 +181,13 @@ fn Plan.when_text(self, when: When) -> Text {
   "{@date(when.0)} {time_of_day(@minutes(hour, minute))}"
 }
 
+pub fn Plan.time_text(self, minute: Int) -> Text {
+  "{@date(minute.floor_div(1440))} {time_of_day(minute.floor_mod(1440))}"
+}
+
 pub fn Plan.text(self) -> Text {
   var text = "start {@date(0)} {time_of_day(@start())}\nholiday {@date(@holiday)}\n"
+  if @today() is some(today) { text.add("today {@time_text(today)}\n") }
   for person in Person.all {
     text.add("person {person.name}\n{@weeks[Int(person)].line}\n")
     if @special_shift(person, @special_day.1) is some((from, to)) {
@@ -233,7 +263,7 @@ pub fn Plan.extent(self, slots: [Slot], task: Int) -> (Int, Int) {
 }
 
 pub fn Plan.ready(self, slots: [Slot], task: Int) -> Int {
-  var ready = max(@start(), @not_before(task) else 0)
+  var ready = max(if @work(task) is none { @start() } else { @now() }, @not_before(task) else 0)
   for (before, lag) in @prerequisites(task) { ready = max(ready, @extent(slots, before).1 + lag) }
   ready
 }

@@ -211,7 +211,7 @@ test "a task waits for one with more room only if that one has to go first" (pla
   schedule = leveled.schedule
   ready = List.filled_by(plan.size(), task => plan.minute(schedule.placement(task).ready.at))
   rooms = model.rooms(plan, ready)
-  for task in 0..plan.size() {
+  for task in plan.remaining() {
     for stretch in timeline.of_task(schedule, task) {
       :busy(ahead) = stretch.activity else continue
       for other in ahead {

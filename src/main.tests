@@ -251,6 +251,39 @@ test "--daily lists the bookings in place of the report" with scenarios {
   })
 }
 
+test "a replan books from today, though a milestone may fall before it" with scenarios {
+  with_tool(() => {
+    lines = """
+      start 2027-01-04;today 2027-01-06 13:00;person ann
+      milestone order;not-before 2027-01-05 12:00
+      milestone call;after order +25h
+      milestone arrives;after order +25h1m
+      task jig;who ann;effort 1h;after order
+      """
+    expect run_on("--daily", lines) == "ann\n  Wed 06  1h of 8h  13:00-14:00 jig\n"
+    expect run_on("--why order", lines) == "order was done Tue 05 12:00.\n"
+    expect run_on("--why call", lines) == "call was done Wed 06 13:00.\n"
+    expect run_on("--why arrives", lines) == """
+      Why arrives finishes Wed 06 13:01, latest first
+        arrives (milestone)
+          Wed 06 13:00 to Wed 06 13:01  waits out the 1d1h1m lag after order
+          goes back to today
+
+      """
+  })
+}
+
+test "the work that's left may add up to more than the calendar holds" with scenarios {
+  with_tool(() => {
+    lines = """
+      start 2027-01-04;today 2027-01-05
+      person ann;works mon-sun 0:00-24:00;person bob;works mon-sun 0:00-24:00
+      task a;who ann;effort 60000000h;task b;who bob;effort 60000000h
+      """
+    expect run_on("", lines).starts_with("As of Tue 05 00:00, with 120000000h of work left.\n")
+  })
+}
+
 test "a reader that goes away ends the tool with 141" with scenarios {
   with_tool(() => {
     process = start_command("relaunch.plan")

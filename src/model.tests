@@ -155,7 +155,7 @@ fn Model.candidates(self, plan: Plan) -> List<Int> {
 fn Model.ready(self, plan: Plan, task: Int) -> Int {
   var ready = max(plan.start(), plan.not_before(task) else 0)
   for (before, lag) in plan.prerequisites(task) { ready = max(ready, @tasks[before].finish + lag) }
-  ready
+  if plan.work(task) is none { ready } else { max(ready, plan.now()) }
 }
 
 // The lowest goes next. Milestones come before all work.

@@ -3,7 +3,13 @@ import graph
 import ./calendar { Calendar }
 import ./clock { Minutes, Time }
 
-pub data Project { title: Text?, start: Time, people: List<Person>, tasks: List<Task> }
+pub data Project {
+  title: Text?,
+  start: Time,
+  today: Time?,  // Only a replan has one.
+  people: List<Person>,
+  tasks: List<Task>,
+} where start <= (today else start)
 
 pub data Person { name: Text, calendar: Calendar }
 
@@ -22,6 +28,9 @@ pub data Work { person: Size, effort: Effort, is_interruptible: Bool }
 
 // The lag is time on the wall clock that has to pass after the task finishes, as while paint dries.
 pub data Prerequisite { task: Size, lag: Minutes }
+
+// Returns the time from which work is booked and waits are explained.
+pub fn Project.now(self) -> Time { @today else @start }
 
 // Returns a task's name with its person's, as in "icons (bob)" or "live (milestone)".
 pub fn Project.label(self, task: Size) -> Text {
@@ -47,12 +56,13 @@ pub data OutOfTime { task: Size }
 
 // The earliest that a task may start, whoever is free, and what sets that time.
 pub data Ready { at: Time, hold: Hold }
-pub type Hold = project_start | not_before | prerequisite(Prerequisite)
+pub type Hold = project_start | today | not_before | prerequisite(Prerequisite)
 
 // `finishes` has the finish of each of the task's prerequisites, in the same order. In a tie, the
 // hold is the first prerequisite, since the chain behind the finish date can go on from there.
 pub fn Project.ready(self, task: Size, finishes: [Time]) -> Ready {
   claim if succeeds { @start <= result.at }
+  claim if succeeds and @tasks[task].work is not none { @now() <= result.at }
   claim if succeeds and @tasks[task].not_before is some(earliest) { earliest <= result.at }
   claim if succeeds {
     every position, before in @tasks[task].prerequisites {
@@ -64,6 +74,7 @@ pub fn Project.ready(self, task: Size, finishes: [Time]) -> Ready {
   claim if succeeds {
     match result.hold {
       :project_start => result.at == @start
+      :today => @tasks[task].work is not none and @today == result.at
       :not_before => @tasks[task].not_before == result.at
       :prerequisite(named) => any position, before in @tasks[task].prerequisites {
         before == named and finishes[position] + before.lag == result.at
@@ -72,6 +83,9 @@ pub fn Project.ready(self, task: Size, finishes: [Time]) -> Ready {
   }
 
   var ready = Ready { at: @start, hold: :project_start }
+
+  // Only work has to wait for today. A milestone may fall in the past.
+  if @tasks[task].work is not none and @today is some(at) { ready = Ready { at, hold: :today } }
   if @tasks[task].not_before is some(at) and at > ready.at {
     ready = Ready { at, hold: :not_before }
   }

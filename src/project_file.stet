@@ -1,7 +1,7 @@
 // Reads a project file. README.md describes the format.
 import graph
 import ./calendar { Absence, Calendar, Hours, Shift, Week }
-import ./clock { Day }
+import ./clock { Day, Time }
 import ./line { Line, Mistake }
 import ./project { Effort, Person, Prerequisite, Project, Task, Work }
 
@@ -26,11 +26,12 @@ pub fn parse(contents: [u8]) -> Project {
     }
   }
 
-  check_keywords(header, "at the top", once: ["project", "start"], repeated: ["holiday"])
+  check_keywords(header, "at the top", once: ["project", "start", "today"], repeated: ["holiday"])
   title = find(header, "project")?.words.join(" ")
   start_line =
     find(header, "start") else fail missing("a line such as 'start 2027-01-04' at the top")
   start = start_line.time(0)
+  today = parse_today(header, start)
   holidays = header.filter(line => line.keyword == "holiday").map(line => line.absence("holiday"))
 
   person_sections = sections.filter(section => section.head.keyword == "person")
@@ -40,7 +41,7 @@ pub fn parse(contents: [u8]) -> Project {
   people = person_sections.map(section => parse_person(section, holidays))
   tasks = task_sections.map(section => parse_task(section, person_names, task_names))
   if tasks.is_empty() { fail missing("at least one task") }
-  project = Project { title, start, people, tasks }
+  project = Project { title, start, today, people, tasks }
   check_for_cycle(project, task_sections)
   project
 }
@@ -80,6 +81,16 @@ fn index_names(sections: [Section]) -> Names {
   }
 
   names
+}
+
+fn parse_today(header: [Line], start: Time) -> Time? {
+  line = try find(header, "today")
+  today = line.time(0)
+  if today < start {
+    fail line.mistake("'today' is before the project's start, {clock.start_text(start)}")
+  }
+
+  today
 }
 
 fn parse_person(section: Section, holidays: [Absence]) -> Person {

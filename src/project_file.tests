@@ -100,6 +100,22 @@ test "a date, hours or a length that can't be read is refused, and never skipped
     == "7: expected a length in whole minutes, such as 7.5h or 1h30m, but found '2'"
 }
 
+test "today comes once, at the top, and isn't before the start" {
+  top = "start 2027-01-04 9:00\ntoday 2027-01-04"
+  expect parse("{top} 9:00\nmilestone m").today == at("2027-01-04", 9)
+  expect parse("{top}\nmilestone m") fails Mistake {
+    line_number: some(2),
+    message: "'today' is before the project's start, Mon 2027-01-04 09:00",
+  }
+
+  expect parse("{top} 9:00\ntoday 2027-01-05\nmilestone m") fails Mistake {
+    line_number: some(3),
+    ..,
+  }
+
+  expect mistake_in("today 2027-01-05").starts_with("6: 'today' means nothing for a task")
+}
+
 test "a cycle is spelled out" {
   expect mistake_in("after a") == "3: these tasks wait for each other: a after a"
   expect mistake_in("after b;milestone b;after c;milestone c;after b")

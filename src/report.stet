@@ -8,8 +8,9 @@ import ./schedule { Schedule }
 
 pub fn full(leveled: Leveled, chart_width: chart.Width) -> Text {
   schedule = leveled.schedule
-  chain =
-    "What fixes the finish date, latest first\n{explanation.why(schedule, schedule.last_task())}"
+  last = schedule.last_task()
+  if schedule.is_done(last) { return "{summary(leveled)}\n{task_table(schedule)}" }
+  chain = "What fixes the finish date, latest first\n{explanation.why(schedule, last)}"
   sections = [
     summary(leveled),
     chart.draw(schedule, chart_width),
@@ -22,13 +23,20 @@ pub fn full(leveled: Leveled, chart_width: chart.Width) -> Text {
 
 pub fn why(schedule: Schedule, task: Size) -> Text {
   finish = clock.time_text(schedule.finish_days()[task], schedule.placement(task).finish)
-  "Why {schedule.project.tasks[task].name} finishes {finish}, latest first\n{explanation.why(schedule, task)}"
+  name = schedule.project.tasks[task].name
+  if schedule.is_done(task) { return "{name} was done {finish}.\n" }
+  "Why {name} finishes {finish}, latest first\n{explanation.why(schedule, task)}"
 }
 
 fn summary(leveled: Leveled) -> Text {
   schedule = leveled.schedule
   var text = ""
   if schedule.project.title is some(title) { text.add("{title}\n") }
+  if schedule.project.today is some(today) {
+    left = clock.hours_text(schedule.booked_minutes())
+    text.add("As of {clock.start_text(today)}, with {left} of work left.\n")
+  }
+
   text.add("Finishes {clock.time_text(schedule.finish_day(), schedule.finish())}.\n")
   if leveled.draft_finish < schedule.finish() {
     text.add(
@@ -71,6 +79,7 @@ fn task_table(schedule: Schedule) -> Text {
       row[3] = clock.start_text(schedule.placement(task).start)
     }
 
+    if schedule.is_done(task) { row[2] = "done" }
     if stated.deadline is some(deadline) {
       verdict: Text = if schedule.lateness(task) is some(late) {
         "MISSED by {clock.elapsed_text(late)}"

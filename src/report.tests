@@ -46,6 +46,11 @@ test "the summary, the table and the chain behind the finish agree with a plain 
   var lines: List<Text> = [
     "Finishes {finish_text(plan, expected.last_date(plan), expected.finish())}.",
   ]
+  if plan.today() is some(today) {
+    left: Text = if expected.booked.is_empty() { "0h" } else { hours(expected.booked.size) }
+    lines.insert(0, "As of {opening(plan, today)}, with {left} of work left.")
+  }
+
   if expected.draft_finish < expected.finish() {
     lines.push(
       "If people could be overbooked, it would finish {closing(plan, expected.draft_finish)}."
@@ -79,6 +84,7 @@ test "the summary, the table and the chain behind the finish agree with a plain 
       row.extend([work.person.name, hours(work.effort), opening(plan, placed.start)])
     }
 
+    if plan.is_done(task) { row.push("done") }
     row.push(finish_text(plan, expected.finish_date(plan, task), placed.finish))
     if plan.deadline(task) is some(deadline) {
       verdict: Text = if placed.finish > deadline {
@@ -93,6 +99,11 @@ test "the summary, the table and the chain behind the finish agree with a plain 
     expect cells(rows[position + 1]) == row
   }
 
+  if plan.remaining().is_empty() {
+    expect sections.size == 2
+    return
+  }
+
   chain = wording.chain(plan, expected, expected.last_task()).0
   expect sections.last() == "What fixes the finish date, latest first\n{chain}"
   expect text.contains(wording.delays(plan, expected))
@@ -101,10 +112,9 @@ test "the summary, the table and the chain behind the finish agree with a plain 
 test "no milestone is shown on an earlier day than something that it waits for" (plan: Plan) {
   leveled = plan.leveled()
   lines = full(leveled, 10_000).lines().map(line => copy line)
-  chart = lines[(lines.find_where(line => line.has('|')) else panic("the chart has a date"))..]
-  left = chart[0].find('|') else panic("that's the line")
   dates = List.filled_by(plan.size(), task => {
-    heading = why(leveled.schedule, task).words().map(word => copy word)  // Why t0 finishes Mon …
+    // The date follows "Why t0 finishes Mon" or "t0 was done Mon".
+    heading = why(leveled.schedule, task).words().map(word => copy word)
     time.days_between(plan.date(0), time.Date.parse(heading[4]) else panic("that's a date"))
   })
 
@@ -115,7 +125,10 @@ test "no milestone is shown on an earlier day than something that it waits for" 
       expect dates[task] >= dates[before] + lag / 1440
     }
 
+    if plan.is_done(task) { continue }
+    chart = lines[(lines.find_where(line => line.has('|')) else panic("the chart has a date"))..]
+    left = chart[0].find('|') else panic("that's the line")
     row = chart.first_where(line => line.starts_with("t{task} ")) else panic("each task has a row")
-    expect row.find('*') == left + 3 * dates[task]
+    expect row.find('*') == left + 3 * (dates[task] - plan.now() / 1440)
   }
 }

@@ -54,7 +54,13 @@ pub type Schedule {
   }
   claim every task in 0..@placements.size {
     if @placements[task] is some(placement) {
-      is_ready_as_stated(@project.start, @project.tasks[task], placement, @placements)
+      is_ready_as_stated(
+        @project.start,
+        @project.today,
+        @project.tasks[task],
+        placement,
+        @placements,
+      )
     }
   }
   claim every task in 0..@placements.size {
@@ -121,6 +127,7 @@ pub spec fn went_before(all: [Placement?], task: Size, turn: Int) -> Bool {
 // Nothing that was stated holds the task past its ready time, and its hold lasts right up to then.
 spec fn is_ready_as_stated(
   project_start: Int,
+  today: Time?,
   task: Task,
   placement: Placement,
   all: [Placement?],
@@ -128,6 +135,7 @@ spec fn is_ready_as_stated(
   ready = placement.ready
   project_start <= ready.at <= placement.start
     and (if task.work is none { placement.finish == ready.at })
+    and (if task.work is not none and today is some(now) { now <= ready.at })
     and (if task.not_before is some(earliest) { earliest <= ready.at })
     and (every before in task.prerequisites {
       went_before(all, before.task, placement.turn)
@@ -136,6 +144,7 @@ spec fn is_ready_as_stated(
     })
     and match ready.hold {
       :project_start => ready.at == project_start
+      :today => task.work is not none and today == ready.at
       :not_before => task.not_before == ready.at
       :prerequisite(before) => task.prerequisites.has(before)
         and all[before.task] is some(earlier)
@@ -310,6 +319,19 @@ fn Schedule.tasks(self) -> List<Size> { List<Size>.filled_by(@placements.size, t
 
 pub fn Schedule.tasks_by_start(self) -> List<Size> {
   @tasks().sorted_by(task => (@placement(task).start, @placement(task).finish))
+}
+
+// Whether a task or a milestone is over by today. Without a `today`, nothing is.
+pub fn Schedule.is_done(self, task: Size) -> Bool {
+  @project.today is some(today) and @placement(task).finish <= today
+}
+
+pub fn Schedule.remaining_by_start(self) -> List<Size> {
+  @tasks_by_start().filter(task => not @is_done(task))
+}
+
+pub fn Schedule.booked_minutes(self) -> Size {
+  @agendas.sum(agenda => agenda.bookings.sum(booking => booking.span.to - booking.span.from))
 }
 
 pub fn Schedule.tasks_by_turn(self) -> List<Size> {

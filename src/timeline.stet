@@ -1,10 +1,10 @@
-// Accounts for every minute from the start of the project to the finish of one task.
+// Accounts for every minute from today, or else the start of the project, to one task's finish.
 part proofs/timeline
 
 import ./agenda { Booking, Span, covers }
 import ./calendar { Stated, minute_step, minutes_in_order }
 import ./clock { Minutes, Time }
-import ./project { Work }
+import ./project { Prerequisite, Work }
 import ./schedule { Placement, Schedule, was_taken, went_before }
 
 // It includes `from` and stops short of `to`.
@@ -12,7 +12,7 @@ pub data Stretch { from: Time, to: Time, activity: Activity } where from < to
 
 pub type Activity =
   | prerequisite(Size)  // This task isn't finished, and it's the one that lets go last.
-  | lag(Size)  // This prerequisite is finished, but the lag after it isn't over.
+  | lag(Prerequisite)  // This prerequisite is finished, but the lag after it isn't over.
   | not_before  // The task's own earliest date hasn't come.
   | off_hours  // The person's calendar has no working time.
   | busy(List<Size>)  // The person works on these tasks, and finishes them in this order.
@@ -33,8 +33,9 @@ pub spec fn is_true(schedule: Schedule, task: Size, stretch: Stretch) -> Bool {
   match stretch.activity {
     :prerequisite(before) =>
       lets_go_last(schedule, task, before) and finishes_at(schedule, before, stretch.to)
-    :lag(before) => lets_go_last(schedule, task, before)
-      and finishes_at(schedule, before, stretch.from)
+    :lag(before) => lets_go_last(schedule, task, before.task)
+      and finishes_at(schedule, before.task, stretch.to - before.lag)
+      and stretch.from == max(stretch.to - before.lag, schedule.project.now())
       and stretch.to == placed.ready.at
     :not_before =>
       schedule.project.tasks[task].not_before == stretch.to and stretch.to == placed.ready.at
@@ -119,9 +120,9 @@ pub spec fn end_of(schedule: Schedule, task: Size) -> Int {
 }
 
 pub fn of_task(schedule: Schedule, task: Size) -> List<Stretch> {
-  require task < schedule.project.tasks.size
+  require task < schedule.project.tasks.size and not schedule.is_done(task)
   claim schedule.placements[task] is some(placed)
-    and has_no_holes(result, schedule.project.start, placed.finish)
+    and has_no_holes(result, schedule.project.now(), placed.finish)
   claim every stretch in result { is_true(schedule, task, stretch) }
 
   var stretches = until_ready(schedule, task)
@@ -137,20 +138,22 @@ fn add_unless_empty(edit stretches: List<Stretch>, from: Time, to: Time, take ac
 }
 
 fn until_ready(schedule: Schedule, task: Size) -> List<Stretch> {
+  proved require not schedule.is_done(task)
   claim schedule.placements[task] is some(placed)
-    and has_no_holes(result, schedule.project.start, placed.ready.at)
+    and has_no_holes(result, schedule.project.now(), placed.ready.at)
   claim every stretch in result { is_true(schedule, task, stretch) }
 
-  start = schedule.project.start
+  now = schedule.project.now()
   ready = schedule.placement(task).ready
   var stretches = List<Stretch>()
   match ready.hold {
-    :project_start => {}
-    :not_before => add_unless_empty(edit stretches, start, ready.at, :not_before)
+    :project_start | :today => {}
+    :not_before => add_unless_empty(edit stretches, now, ready.at, :not_before)
     :prerequisite(before) => {
-      finish = schedule.placement(before.task).finish
-      add_unless_empty(edit stretches, start, finish, :prerequisite(before.task))
-      add_unless_empty(edit stretches, finish, ready.at, :lag(before.task))
+      // If the prerequisite is done, all that's left to wait for is the rest of its lag.
+      lag_from = max(schedule.placement(before.task).finish, now)
+      add_unless_empty(edit stretches, now, lag_from, :prerequisite(before.task))
+      add_unless_empty(edit stretches, lag_from, ready.at, :lag(before))
     }
   }
 

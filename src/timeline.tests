@@ -8,7 +8,8 @@ fn activities(lines: Str, task: Size) -> List<Activity> {
 test "the prerequisite that's named is the one that lets go last" {
   tasks = "task a;who ann;effort 1h;task b;who bob;effort 4h;milestone m"
   expect activities("{tasks};after a, b", 2) == [:prerequisite(1)]
-  expect activities("{tasks};after a +5h, b", 2) == [:prerequisite(0), :lag(0)]
+  expect activities("{tasks};after a +5h, b", 2)
+    == [:prerequisite(0), :lag(Prerequisite { task: 0, lag: 300 })]
   expect activities("{tasks};after a, b;not-before 2027-01-05", 2) == [:not_before]
 }
 
@@ -34,8 +35,8 @@ test "a split task names what interrupts it, and is itself named once" {
 test "every minute before a task's finish has a cause, and that cause is true" (plan: Plan) {
   schedule = plan.level()
   slots = plan.printed_slots(schedule)
-  for task in 0..plan.size() {
-    var now = plan.start()
+  for task in plan.remaining() {
+    var now = plan.now()
     for stretch in of_task(schedule, task) {
       expect plan.minute(stretch.from) == now
       end = plan.minute(stretch.to)
@@ -57,8 +58,13 @@ fn agrees(plan: Plan, slots: [Slot], task: Int, from: Int, to: Int, activity: Ac
 
   match activity {
     :prerequisite(before) => return lets_go_last.has(before) and to == plan.extent(slots, before).1
-    :lag(before) =>
-      return lets_go_last.has(before) and from == plan.extent(slots, before).1 and to == ready
+    :lag(before) => {
+      finish = plan.extent(slots, before.task).1
+      return lets_go_last.has(before.task)
+        and from == max(finish, plan.now())
+        and to == ready
+        and before.lag == ready - finish
+    }
     :not_before => return to == ready and plan.not_before(task) == to
     else => if from < ready { return false }
   }

@@ -8,7 +8,7 @@ type Use = own | taken | free
 
 type Cause =
   | prerequisite(Int)
-  | lag(Int)
+  | lag(before: Int, minutes: Int)
   | not_before
   | calendar
   | queue(List<Int>)
@@ -20,6 +20,7 @@ type Line { from: Int, to: Int, cause: Cause, losses: List<Text> = [] }
 pub fn delays(plan: Plan, model: Model) -> Text {
   var text = ""
   for task in model.by_start() {
+    if plan.is_done(task) { continue }
     shown = lines(plan, model, task).filter(line => {
       line.cause is not :calendar or line.to - line.from >= 1440 or not line.losses.is_empty()
     })
@@ -51,7 +52,8 @@ pub fn chain(plan: Plan, model: Model, task: Int) -> (Text, List<Int>) {
     return ("{text}    waited for {origin} t{before}\n{earlier_text}", tasks + earlier_tasks)
   }
 
-  ("{text}    goes back to the start of the project\n", tasks)
+  end = if plan.today() is none { "the start of the project" } else { "today" }
+  ("{text}    goes back to {end}\n", tasks)
 }
 
 fn lines(plan: Plan, model: Model, task: Int) -> List<Line> {
@@ -62,11 +64,12 @@ fn lines(plan: Plan, model: Model, task: Int) -> List<Line> {
       is some((before, lag)) {
     all = [
       Line { from: plan.start(), to: ready - lag, cause: :prerequisite(before) },
-      Line { from: ready - lag, to: ready, cause: :lag(before) },
+      Line { from: ready - lag, to: ready, cause: :lag(before, lag) },
     ]
   }
 
   if plan.work(task) is some(work) { all.append(person_lines(plan, model, task, work.person)) }
+  for edit line in all { line.from = max(line.from, plan.now()) }
   all.filter(line => line.from < line.to)
 }
 
@@ -139,7 +142,7 @@ fn Line.text(self, plan: Plan, task: Int, shortens: Bool) -> Text {
   lost = @losses.join("; ")
   cause: Text = match @cause {
     :prerequisite(before) => "waits for {label(plan, before)} to finish"
-    :lag(before) => "waits out the {elapsed(@to - @from)} lag after t{before}"
+    :lag(before, minutes) => "waits out the {elapsed(minutes)} lag after t{before}"
     :not_before => "waits for its not-before date"
     :calendar if lost.is_empty() => "waits for {person}'s calendar: outside working hours"
     :calendar => "waits for {person}'s calendar: {lost}"
