@@ -40,12 +40,16 @@ pub fn Week.shifts(self, weekday: Int) -> List<(Int, Int)> {
   }
 }
 
+// A task is done this long after it was allowed to start, or else today.
+pub type Progress = done(LagHours, Minute)
+
 pub data Draft {
   // Who does it, for how long, and whether it's interruptible.
   work: (Person, (EffortHours, Minute), Bool)?,
   after: [(u8, (LagHours, Minute))?; 2],
   not_before: When?,
   deadline: When?,
+  progress: Progress?,  // It counts only if the task was allowed to start by today.
 }
 
 pub data Plan {
@@ -87,10 +91,15 @@ fn Plan.draft(self, task: Int) -> read Draft {
   if task == 0 { @first } else { @others[task - 1] }
 }
 
-pub fn Plan.work(self, task: Int) -> Work? {
+pub fn Plan.stated_work(self, task: Int) -> Work? {
   (person, (hours, minutes), is_interruptible) = try @draft(task).work
   effort = @minutes(hours, minutes)
   Work { person, effort: if effort == 0 { 60 } else { effort }, is_interruptible }
+}
+
+// Returns the work that's still to be booked.
+pub fn Plan.work(self, task: Int) -> Work? {
+  if @is_done(task) { none } else { @stated_work(task) }
 }
 
 // Each is another task, with a lag.
@@ -115,7 +124,9 @@ fn Plan.allowed_at(self, task: Int) -> Int? {
 }
 
 pub fn Plan.done_at(self, task: Int) -> Int? {
-  if @draft(task).work is none { @allowed_at(task) } else { none }
+  if @draft(task).work is none { return @allowed_at(task) }
+  some(:done(hours, minutes)) = @draft(task).progress else return none
+  min((try @allowed_at(task)) + @minutes(hours, minutes), @now())
 }
 
 pub fn Plan.is_done(self, task: Int) -> Bool { @done_at(task) is not none }
@@ -200,11 +211,12 @@ pub fn Plan.text(self) -> Text {
   }
 
   for task in 0..@size() {
-    if @work(task) is some(work) {
+    if @stated_work(task) is some(work) {
       text.add(
         "task t{task}\nwho {work.person.name}\neffort {work.effort / 60}h{work.effort % 60}m\n"
       )
       if work.is_interruptible { text.add("interruptible\n") }
+      if @done_at(task) is some(at) { text.add("done {@time_text(at)}\n") }
     } else {
       text.add("milestone t{task}\n")
     }
@@ -254,8 +266,9 @@ fn number(digits: Str) -> Int { digits.to_int() else panic("that's a number") }
 
 fn read_time(text: Str) -> Int { number(text[..2]) * 60 + number(text[3..]) }
 
-// Returns when a task starts and finishes, from its slots or else its prerequisites.
+// Returns when a task starts and finishes, from what's stated, its slots or its prerequisites.
 pub fn Plan.extent(self, slots: [Slot], task: Int) -> (Int, Int) {
+  if @done_at(task) is some(at) { return (at, at) }
   minutes = slots.filter(slot => slot.task == task).map(slot => slot.minute)
   if (minutes.min(), minutes.max()) is (some(first), some(last)) { return (first, last + 1) }
   ready = @ready(slots, task)

@@ -90,7 +90,7 @@ fn draft_finish_of(project: Project, order: [Size]) -> Time {
       }
     }
 
-    finishes[task] = ready.at
+    finishes[task] = project.tasks[task].done?.at else ready.at
     work = project.tasks[task].work else continue
     calendar = project.people[work.person].calendar
     last_minute = calendar.worked_before(ready.at) + work.effort - 1
@@ -212,7 +212,7 @@ fn wait_graph(project: Project, gives_way: GivesWay) -> graph.Graph {
   })
 }
 
-// The task's prerequisites have to be placed. A milestone has no room, since it's never moved.
+// The task's prerequisites have to be placed. One with no work has no room, since it's never moved.
 fn room(schedule: Schedule, task: Size, due: Time) -> Int {
   work = schedule.project.tasks[task].work else return 0
   calendar = schedule.project.people[work.person].calendar
@@ -224,7 +224,8 @@ fn room(schedule: Schedule, task: Size, due: Time) -> Int {
 type Priority = (Int, Int, Size)
 
 fn priority(schedule: Schedule, rule: Rule, task: Size, due: Time) -> Priority {
-  // A milestone takes nobody's time, and placing it at once lets the tasks behind it compete.
+  // A milestone or a done task takes nobody's time, and placing it at once lets the tasks behind it
+  // compete.
   if schedule.project.tasks[task].work is none { return (Int.min_value(), 0, task) }
   match rule {
     :least_room | :first_pass => (room(schedule, task, due), due, task)

@@ -159,6 +159,7 @@ test "a project is impossible just when overbooking wouldn't finish it" (
 test "the printed bookings keep to hours, efforts and prerequisites" (plan: Plan) {
   schedule = plan.level()
   slots = plan.printed_slots(schedule)
+  expect slots.all(slot => slot.minute >= plan.now() and not plan.is_done(slot.task))
   for person in Person.all {
     hours = Set.of(plan.working_minutes(person, 0, plan.minute(schedule.finish())))
     booked = slots.filter(slot => slot.person == person).map(slot => slot.minute)

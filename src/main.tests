@@ -284,6 +284,31 @@ test "the work that's left may add up to more than the calendar holds" with scen
   })
 }
 
+test "a project that's all done has only a summary and a table, and may be late" with scenarios {
+  with_tool(() => {
+    input = """
+      start 2027-01-04;today 2027-01-11;person ann
+      task paint;who ann;effort 4h;after build;deadline 2027-01-06;done 2027-01-07
+      task build;who ann;effort 40h;done 2027-01-05 15:00
+      milestone dry;after paint +12h;deadline 2027-01-08
+      """.replace(";", "\n")
+    stdout = """
+      As of Mon 2027-01-11 00:00, with 0h of work left.
+      Finishes Fri 2027-01-08 12:00.
+      Misses 1 deadline: paint.
+
+      Task   Who  Effort  Start  Finish                Deadline
+      build  ann    done         Tue 2027-01-05 15:00
+      paint  ann    done         Thu 2027-01-07 24:00  Wed 2027-01-06 24:00 MISSED by 1d
+      dry           done         Fri 2027-01-08 12:00  Fri 2027-01-08 24:00 met
+
+      """
+    expect run_command("", input) == CommandResult { exit_code: 1, stdout }
+    expect run_command("--why paint", input)
+      == CommandResult { exit_code: 1, stdout: "paint was done Thu 2027-01-07 24:00.\n" }
+  })
+}
+
 test "a reader that goes away ends the tool with 141" with scenarios {
   with_tool(() => {
     process = start_command("relaunch.plan")

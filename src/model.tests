@@ -36,7 +36,7 @@ pub fn Model.last_task(self) -> Int {
     else panic("there's a task")
 }
 
-// Whether a task is a milestone that a date, and no work, has put at the very start of a day.
+// Whether a date, and no work, has put a milestone or a done task at the very start of a day.
 fn Model.opens_day(self, plan: Plan, task: Int) -> Bool {
   finish = @tasks[task].finish
   plan.work(task) is none
@@ -171,7 +171,8 @@ fn Model.rank(self, plan: Plan, task: Int, due: Int) -> (Bool, Int, Int, Int) {
 
 fn Model.place(edit self, plan: Plan, task: Int) {
   ready = @ready(plan, task)
-  var placed = Placed { turn: @tasks.size, ready, start: ready, finish: ready }
+  at = plan.done_at(task) else ready
+  var placed = Placed { turn: @tasks.size, ready, start: at, finish: at }
   if plan.work(task) is some(work) {
     var minutes = List<Int>(), from = ready
     while minutes.size < work.effort {

@@ -13,18 +13,23 @@ pub data Project {
 
 pub data Person { name: Text, calendar: Calendar }
 
-// A task with no work is a milestone.
+// A task has work still to be booked, or is done. With neither, it's a milestone.
 pub data Task {
   name: Text,
   work: Work? = none,
+  done: Done? = none,
   prerequisites: List<Prerequisite> = [],
   not_before: Time? = none,
   deadline: Time? = none,
-}
+} where work is none or done is none
 
 pub type Effort = Minutes where it > 0
 
 pub data Work { person: Size, effort: Effort, is_interruptible: Bool }
+
+pub data Done { person: Size, at: Time }
+
+pub fn Task.person(self) -> Size? { @work?.person else @done?.person }
 
 // The lag is time on the wall clock that has to pass after the task finishes, as while paint dries.
 pub data Prerequisite { task: Size, lag: Minutes }
@@ -34,8 +39,8 @@ pub fn Project.now(self) -> Time { @today else @start }
 
 // Returns a task's name with its person's, as in "icons (bob)" or "live (milestone)".
 pub fn Project.label(self, task: Size) -> Text {
-  work = @tasks[task].work else return "{@tasks[task].name} (milestone)"
-  "{@tasks[task].name} ({@people[work.person].name})"
+  person = @tasks[task].person() else return "{@tasks[task].name} (milestone)"
+  "{@tasks[task].name} ({@people[person].name})"
 }
 
 // Returns a graph with an edge from each task to each of its prerequisites.

@@ -3,7 +3,8 @@ import graph
 import ./calendar { Absence, Calendar, Hours, Shift, Week }
 import ./clock { Day, Time }
 import ./line { Line, Mistake }
-import ./project { Effort, Person, Prerequisite, Project, Task, Work }
+import ./progress { Conflict }
+import ./project { Done, Effort, Person, Prerequisite, Project, Task, Work }
 
 // A `person`, `task` or `milestone` line, and the lines below it.
 type Section { head: Line, name: Text, body: List<Line> = [] }
@@ -39,10 +40,11 @@ pub fn parse(contents: [u8]) -> Project {
   person_names = index_names(person_sections)
   task_names = index_names(task_sections)
   people = person_sections.map(section => parse_person(section, holidays))
-  tasks = task_sections.map(section => parse_task(section, person_names, task_names))
+  tasks = task_sections.map(section => parse_task(section, person_names, task_names, today))
   if tasks.is_empty() { fail missing("at least one task") }
   project = Project { title, start, today, people, tasks }
   check_for_cycle(project, task_sections)
+  check_progress(project, task_sections)
   project
 }
 
@@ -128,18 +130,25 @@ fn parse_person(section: Section, holidays: [Absence]) -> Person {
   Person { name: section.name, calendar: Calendar.new(week, absences, special_days) }
 }
 
-fn parse_task(section: Section, people: Names, tasks: Names) -> Task {
+fn parse_task(section: Section, people: Names, tasks: Names, today: Time?) -> Task {
   if section.name.starts_with("+") {
     fail section.head.mistake("a task's name can't begin with +")
   }
 
   is_milestone = section.head.keyword == "milestone"
   var once: List<Str> = ["not-before", "deadline"]
-  if not is_milestone { once = ["who", "effort", "interruptible"] + once }
+  if not is_milestone { once = ["who", "effort", "interruptible", "done"] + once }
   check_keywords(section.body, "for a {section.head.keyword}", once, repeated: ["after"])
 
   var task = Task { name: section.name }
-  if not is_milestone { task.work = parse_work(section, people) }
+  if not is_milestone {
+    work = parse_work(section, people)
+    match parse_progress(section, today) {
+      none => task.work = work
+      some(:done(at)) => task.done = Done { person: work.person, at }
+    }
+  }
+
   for line in section.body {
     if line.keyword == "after" { task.prerequisites.append(parse_prerequisites(line, tasks)) }
     if line.keyword == "not-before" { task.not_before = line.time(0) }
@@ -176,6 +185,23 @@ fn parse_effort(line: Line) -> Effort {
   Effort.of(minutes) else fail line.mistake("a task needs some effort, or else make it a milestone")
 }
 
+type Progress = done(Time)
+
+fn progress_line(section: Section) -> read Line? { find(section.body, "done") }
+
+fn parse_progress(section: Section, today: Time?) -> Progress? {
+  line = try progress_line(section)
+  now = today else fail line.mistake("'{line.keyword}' needs a 'today' line at the top")
+  at = line.time(clock.minutes_per_day)
+  if at > now {
+    fail line.mistake(
+      "'{section.name}' is done {clock.end_text(at)}, which is later than today, {clock.start_text(now)}"
+    )
+  }
+
+  :done(at)
+}
+
 // Reads names of tasks, each of which may have a lag after it, as in `after design, paint +2d`.
 fn parse_prerequisites(line: Line, tasks: Names) -> List<Prerequisite> {
   if line.words.is_empty() { fail line.mistake("'after' needs the name of a task") }
@@ -200,5 +226,12 @@ fn check_for_cycle(project: Project, sections: [Section]) {
     first = cycle.nodes[0]
     names = (cycle.nodes + [first]).map(node => project.tasks[node].name).join(" after ")
     fail sections[first].head.mistake("these tasks wait for each other: {names}")
+  }
+}
+
+fn check_progress(project: Project, sections: [Section]) {
+  progress.check(project) catch Conflict { task, message } {
+    line = progress_line(sections[task]) else panic("only stated progress can be in conflict")
+    fail line.mistake(message)
   }
 }

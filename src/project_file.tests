@@ -116,6 +116,12 @@ test "today comes once, at the top, and isn't before the start" {
   expect mistake_in("today 2027-01-05").starts_with("6: 'today' means nothing for a task")
 }
 
+test "progress needs a today, and a milestone takes none" {
+  expect mistake_in("done 2027-01-05") == "6: 'done' needs a 'today' line at the top"
+  expect mistake_in("milestone m;done 2027-01-05")
+    .starts_with("7: 'done' means nothing for a milestone")
+}
+
 test "a cycle is spelled out" {
   expect mistake_in("after a") == "3: these tasks wait for each other: a after a"
   expect mistake_in("after b;milestone b;after c;milestone c;after b")

@@ -73,8 +73,8 @@ fn task_table(schedule: Schedule) -> Text {
       "",
       clock.time_text(finish_days[task], schedule.placement(task).finish),
     ]
+    if stated.person() is some(person) { row[1] = schedule.project.people[person].name }
     if stated.work is some(work) {
-      row[1] = schedule.project.people[work.person].name
       row[2] = clock.hours_text(work.effort)
       row[3] = clock.start_text(schedule.placement(task).start)
     }

@@ -80,8 +80,9 @@ test "the summary, the table and the chain behind the finish agree with a plain 
   for position, task in expected.by_start() {
     placed = expected.tasks[task]
     var row: List<Text> = ["t{task}"]
+    if plan.stated_work(task) is some(work) { row.push(work.person.name) }
     if plan.work(task) is some(work) {
-      row.extend([work.person.name, hours(work.effort), opening(plan, placed.start)])
+      row.extend([hours(work.effort), opening(plan, placed.start)])
     }
 
     if plan.is_done(task) { row.push("done") }

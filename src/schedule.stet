@@ -12,7 +12,7 @@ pub data Placement {
   ready: Ready,
   start: Time,
   finish: Time,
-  pieces: List<Span>,  // The person's working minutes that it takes. A milestone has none.
+  pieces: List<Span>,  // The person's working minutes that it takes, if it has work left.
 }
 
 pub type Schedule {
@@ -134,7 +134,7 @@ spec fn is_ready_as_stated(
 ) -> Bool {
   ready = placement.ready
   project_start <= ready.at <= placement.start
-    and (if task.work is none { placement.finish == ready.at })
+    and (if task.work is none and task.done is none { placement.finish == ready.at })
     and (if task.work is not none and today is some(now) { now <= ready.at })
     and (if task.not_before is some(earliest) { earliest <= ready.at })
     and (every before in task.prerequisites {
@@ -244,7 +244,7 @@ pub fn Schedule.ready(self, task: Size) -> Ready {
 
 // Gives a task the earliest time that its prerequisites and its person's other tasks leave. It
 // takes the schedule, because a task that runs out of time has been booked by then, and a schedule
-// with that booking mustn't be used.
+// with that booking mustn't be used. A done task just takes its stated finish.
 pub fn Schedule.with_placed(take self, task: Size) -> Schedule {
   require @placements[task] is none
 
@@ -276,7 +276,11 @@ pub fn Schedule.with_placed(take self, task: Size) -> Schedule {
     pieces: [],
   }
 
-  if @project.tasks[task].work is some(work) {
+  if @project.tasks[task].done is some(done) {
+    if not (ready.at <= done.at <= @project.now()) { panic("a file with such a finish is refused") }
+    placement.start = done.at
+    placement.finish = done.at
+  } else if @project.tasks[task].work is some(work) {
     calendar = @project.people[work.person].calendar
     earliest = calendar.worked_before(ready.at)
     pieces = @agendas[work.person].book(task, earliest, work.effort, work.is_interruptible)
