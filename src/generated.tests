@@ -41,7 +41,7 @@ pub fn Week.shifts(self, weekday: Int) -> List<(Int, Int)> {
 }
 
 // A task is done this long after it was allowed to start, or else today.
-pub type Progress = done(LagHours, Minute)
+pub type Progress = done(LagHours, Minute) | left(EffortHours, Minute)
 
 pub data Draft {
   // Who does it, for how long, and whether it's interruptible.
@@ -93,13 +93,19 @@ fn Plan.draft(self, task: Int) -> read Draft {
 
 pub fn Plan.stated_work(self, task: Int) -> Work? {
   (person, (hours, minutes), is_interruptible) = try @draft(task).work
+  Work { person, effort: @effort(hours, minutes), is_interruptible }
+}
+
+fn Plan.effort(self, hours: Int, minutes: Int) -> Int {
   effort = @minutes(hours, minutes)
-  Work { person, effort: if effort == 0 { 60 } else { effort }, is_interruptible }
+  if effort == 0 { 60 } else { effort }
 }
 
 // Returns the work that's still to be booked.
 pub fn Plan.work(self, task: Int) -> Work? {
-  if @is_done(task) { none } else { @stated_work(task) }
+  if @is_done(task) { return none }
+  work = try @stated_work(task)
+  Work { ..work, effort: @left(task) else work.effort }
 }
 
 // Each is another task, with a lag.
@@ -130,6 +136,24 @@ pub fn Plan.done_at(self, task: Int) -> Int? {
 }
 
 pub fn Plan.is_done(self, task: Int) -> Bool { @done_at(task) is not none }
+
+// Of a person's tasks that can't be split, only the first may have begun.
+pub fn Plan.left(self, task: Int) -> Int? {
+  some(:left(hours, minutes)) = @draft(task).progress else return none
+  work = try @stated_work(task)
+  _ = try @allowed_at(task)
+  if not work.is_interruptible {
+    for other in 0..task {
+      if @stated_work(other)?.person == work.person and @carries_on(other) { return none }
+    }
+  }
+
+  @effort(hours, minutes)
+}
+
+pub fn Plan.carries_on(self, task: Int) -> Bool {
+  @stated_work(task)?.is_interruptible == false and @left(task) is not none
+}
 
 // Returns the tasks and milestones that aren't done.
 pub fn Plan.remaining(self) -> List<Int> {
@@ -216,6 +240,7 @@ pub fn Plan.text(self) -> Text {
         "task t{task}\nwho {work.person.name}\neffort {work.effort / 60}h{work.effort % 60}m\n"
       )
       if work.is_interruptible { text.add("interruptible\n") }
+      if @left(task) is some(left) { text.add("left {left}m\n") }
       if @done_at(task) is some(at) { text.add("done {@time_text(at)}\n") }
     } else {
       text.add("milestone t{task}\n")

@@ -151,16 +151,19 @@ fn follow(project: Project, rule: Rule, due: [Time]) -> Schedule {
   schedule
 }
 
-// Makes each task that held up a tighter one give way to the last such task that it can. Returns
-// whether any did.
+// Makes each task that held up a tighter one give way to the last such task that it can, unless it
+// has to carry on. Returns whether any did.
 fn give_way(edit gives_way: GivesWay, schedule: Schedule, due: [Time]) -> Bool {
   rooms = List.filled_by(due.size, task => room(schedule, task, due[task]))
   for task, edit tighter in gives_way { tighter.retain(other => rooms[other] < rooms[task]) }
 
+  carries_on = schedule.project.tasks.map(task => task.work is some(work) and work.must_carry_on())
   var gave_way = List.filled(due.size, false), batch = List<HeldUp>()
   for task in reverse schedule.tasks_by_turn() {
-    roomier =
-      in_the_way(schedule, task, other => rooms[other] > rooms[task] and not gave_way[other])
+    roomier = in_the_way(schedule, task, other => {
+      rooms[other] > rooms[task] and not gave_way[other] and not carries_on[other]
+    })
+
     if roomier.is_empty() { continue }
     batch.push(HeldUp { task, roomier })
     if batch.size == precedence.batch_size {
@@ -226,7 +229,10 @@ type Priority = (Int, Int, Size)
 fn priority(schedule: Schedule, rule: Rule, task: Size, due: Time) -> Priority {
   // A milestone or a done task takes nobody's time, and placing it at once lets the tasks behind it
   // compete.
-  if schedule.project.tasks[task].work is none { return (Int.min_value(), 0, task) }
+  work = schedule.project.tasks[task].work else return (Int.min_value(), 0, task)
+
+  // All that a begun task waits for is done, so this puts it ahead of any other work.
+  if work.must_carry_on() { return (Int.min_value(), 1, task) }
   match rule {
     :least_room | :first_pass => (room(schedule, task, due), due, task)
     :soonest_due | :deadlines_first => (due, room(schedule, task, due), task)

@@ -182,6 +182,17 @@ test "the printed bookings keep to hours, efforts and prerequisites" (plan: Plan
   }
 }
 
+test "begun work that can't be split takes its person's first minutes from today" (plan: Plan) {
+  slots = plan.printed_slots(plan.level())
+  for task in 0..plan.size() {
+    (some(work), some(left)) = (plan.stated_work(task), plan.left(task)) else continue
+    own = slots.filter(slot => slot.task == task).map(slot => slot.minute)
+    expect own.size == left
+    expect work.is_interruptible
+      or own == plan.working_minutes(work.person, plan.now(), own[left - 1] + 1)
+  }
+}
+
 test "room, ties and the choice among the orders agree with a plain model" (plan: Plan) {
   leveled = plan.leveled()
   expected = model.level(plan)
@@ -216,7 +227,9 @@ test "a task waits for one with more room only if that one has to go first" (pla
     for stretch in timeline.of_task(schedule, task) {
       :busy(ahead) = stretch.activity else continue
       for other in ahead {
-        expect rooms[other] <= rooms[task] or rightly_ahead(plan, rooms, task).has(other)
+        expect rooms[other] <= rooms[task]
+          or plan.carries_on(other)
+          or rightly_ahead(plan, rooms, task).has(other)
       }
     }
   }

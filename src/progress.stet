@@ -10,6 +10,26 @@ type Finishes = List<Time?>
 // The project mustn't have a cycle.
 pub fn check(project: Project) {
   today = project.today else return
+  check_starts(project, today)
+  check_people(project)
+}
+
+fn check_people(project: Project) {
+  var carries_on = List<Size?>.filled(project.people.size, none)
+  for task, stated in project.tasks {
+    work = stated.work else continue
+    if not work.must_carry_on() { continue }
+    if carries_on[work.person] is some(other) {
+      who = project.people[work.person].name
+      both = "'{project.tasks[other].name}' and '{stated.name}'"
+      fail Conflict { task, message: "{who} has begun both {both}, but neither is interruptible" }
+    }
+
+    carries_on[work.person] = task
+  }
+}
+
+fn check_starts(project: Project, today: Time) {
   var finishes = Finishes.filled(project.tasks.size, none)
   for task in project.dependency_order() {
     stated = project.tasks[task]
@@ -19,7 +39,12 @@ pub fn check(project: Project) {
       }
 
       finishes[task] = done.at
-    } else if stated.work is none {
+    } else if stated.work is some(work) {
+      if not work.has_begun { continue }
+      _ = allowed_by(project, finishes, task, today) catch Blocked { reason } {
+        fail Conflict { task, message: "'{stated.name}' can't have begun: {reason}" }
+      }
+    } else {
       finishes[task] = allowed_by(project, finishes, task, today) catch Blocked(_) { continue }
     }
   }

@@ -47,6 +47,35 @@ test "a task can't be done before it was allowed to start" {
     == "{refusal} the 3000000d lag after 'go' holds it until after the year 9999"
 }
 
+test "what's left is written like effort, just once, and not for a done task" {
+  expect mistake_in("{paint};left 7.5h") == "no mistake"
+  expect mistake_in("{paint};left 1d")
+    == "8: give effort in hours, since working days differ in length"
+  expect mistake_in("{paint};left 0h")
+    == "8: a begun task needs some work left, or else say when it was done"
+  expect mistake_in("{paint};left 1h;left 2h") == "9: 'left' was already given on line 8"
+
+  both = each("left 1h;done 2027-01-05", "done 2027-01-05;left 1h")
+  expect mistake_in("{paint};{both}") == "9: 'paint' can't have both 'done' and 'left'"
+}
+
+test "a task can't have begun unless it was allowed to start by today" {
+  refusal = "8: 'paint' can't have begun:"
+  begun = "{paint};left 2h"
+  expect mistake_in("{begun};after build;{build};left 1h;interruptible")
+    == "{refusal} its prerequisite 'build' isn't done"
+  expect mistake_in("{begun};not-before 2027-01-11") == "no mistake"
+  expect mistake_in("{begun};not-before 2027-01-11 0:01")
+    == "{refusal} its not-before date holds it until Mon 2027-01-11 00:01"
+}
+
+test "a person may have begun several tasks, if at most one can't be split" {
+  two = "{paint};left 1h;{build};left 1h"
+  expect mistake_in(two)
+    == "12: ann has begun both 'paint' and 'build', but neither is interruptible"
+  expect mistake_in("{two};interruptible;task tile;who bob;effort 1h;left 1h") == "no mistake"
+}
+
 test "past work isn't checked against efforts or calendars" {
   night = "done 2027-01-04 3:00"
   expect mistake_in("{build};{night};{paint};after build;{night}") == "no mistake"
@@ -61,6 +90,17 @@ test "a finish is accepted just when it could have happened" (plan: Plan) {
       added = "task new\nwho ann\neffort 1h\nafter t{before} +{lag}m\ndone {plan.time_text(at)}"
       expect is_accepted(plan.text() + added)
         == (plan.is_done(before) and offset >= 0 and at <= today)
+    }
+  }
+}
+
+test "a begun task is accepted just when its lag is over" (plan: Plan) {
+  today = plan.today() else return
+  for before in 0..plan.size() {
+    for overrun in [0, 1] {
+      lag = today - (plan.done_at(before) else today) + overrun
+      added = "task new\nwho ann\neffort 1h\ninterruptible\nafter t{before} +{lag}m\nleft 1h"
+      expect is_accepted(plan.text() + added) == (plan.is_done(before) and overrun == 0)
     }
   }
 }

@@ -25,7 +25,11 @@ pub data Task {
 
 pub type Effort = Minutes where it > 0
 
-pub data Work { person: Size, effort: Effort, is_interruptible: Bool }
+// If it has begun, the effort is what's left.
+pub data Work { person: Size, effort: Effort, is_interruptible: Bool, has_begun: Bool = false }
+
+// Whether its person has to carry on with it before doing anything else.
+pub fn Work.must_carry_on(self) -> Bool { @has_begun and not @is_interruptible }
 
 pub data Done { person: Size, at: Time }
 

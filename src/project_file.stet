@@ -137,7 +137,10 @@ fn parse_task(section: Section, people: Names, tasks: Names, today: Time?) -> Ta
 
   is_milestone = section.head.keyword == "milestone"
   var once: List<Str> = ["not-before", "deadline"]
-  if not is_milestone { once = ["who", "effort", "interruptible", "done"] + once }
+  if not is_milestone {
+    once = ["who", "effort", "interruptible", "done", "left"] + once
+  }
+
   check_keywords(section.body, "for a {section.head.keyword}", once, repeated: ["after"])
 
   var task = Task { name: section.name }
@@ -145,6 +148,7 @@ fn parse_task(section: Section, people: Names, tasks: Names, today: Time?) -> Ta
     work = parse_work(section, people)
     match parse_progress(section, today) {
       none => task.work = work
+      some(:left(effort)) => task.work = Work { ..work, effort, has_begun: true }
       some(:done(at)) => task.done = Done { person: work.person, at }
     }
   }
@@ -182,16 +186,27 @@ fn parse_effort(line: Line) -> Effort {
     fail line.mistake("give effort in hours, since working days differ in length")
   }
 
+  if minutes == 0 and line.keyword == "left" {
+    fail line.mistake("a begun task needs some work left, or else say when it was done")
+  }
+
   Effort.of(minutes) else fail line.mistake("a task needs some effort, or else make it a milestone")
 }
 
-type Progress = done(Time)
+type Progress = done(Time) | left(Effort)
 
-fn progress_line(section: Section) -> read Line? { find(section.body, "done") }
+fn progress_line(section: Section) -> read Line? {
+  section.body.last_where(line => line.keyword[..] is "done" | "left")
+}
 
 fn parse_progress(section: Section, today: Time?) -> Progress? {
   line = try progress_line(section)
   now = today else fail line.mistake("'{line.keyword}' needs a 'today' line at the top")
+  if find(section.body, "done") is not none and find(section.body, "left") is not none {
+    fail line.mistake("'{section.name}' can't have both 'done' and 'left'")
+  }
+
+  if line.keyword == "left" { return :left(parse_effort(line)) }
   at = line.time(clock.minutes_per_day)
   if at > now {
     fail line.mistake(

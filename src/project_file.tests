@@ -118,6 +118,8 @@ test "today comes once, at the top, and isn't before the start" {
 
 test "progress needs a today, and a milestone takes none" {
   expect mistake_in("done 2027-01-05") == "6: 'done' needs a 'today' line at the top"
+  expect mistake_in("left 1h") == "6: 'left' needs a 'today' line at the top"
+  expect mistake_in("milestone m;left 1h").starts_with("7: 'left' means nothing for a milestone")
   expect mistake_in("milestone m;done 2027-01-05")
     .starts_with("7: 'done' means nothing for a milestone")
 }

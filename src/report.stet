@@ -76,6 +76,7 @@ fn task_table(schedule: Schedule) -> Text {
     if stated.person() is some(person) { row[1] = schedule.project.people[person].name }
     if stated.work is some(work) {
       row[2] = clock.hours_text(work.effort)
+      if work.has_begun { row[2].add(" left") }
       row[3] = clock.start_text(schedule.placement(task).start)
     }
 

@@ -82,7 +82,8 @@ test "the summary, the table and the chain behind the finish agree with a plain 
     var row: List<Text> = ["t{task}"]
     if plan.stated_work(task) is some(work) { row.push(work.person.name) }
     if plan.work(task) is some(work) {
-      row.extend([hours(work.effort), opening(plan, placed.start)])
+      suffix = if plan.left(task) is none { "" } else { " left" }
+      row.extend([hours(work.effort) + suffix, opening(plan, placed.start)])
     }
 
     if plan.is_done(task) { row.push("done") }
