@@ -35,6 +35,37 @@ check() {
   fi
 }
 
+# Adds progress to such a project: the first tasks are done, this many of them, and every task that
+# could then have begun has.
+add_progress() {
+  awk -v count="$1" '
+    function close_task() {
+      if (name == "") return
+      if (seen++ < count) { is_done[name] = 1; print "done 2027-01-08" }
+      else if (is_ready && (can_split || !carries_on[who]++)) print "left " effort
+    }
+    $1 == "task" { close_task(); name = $2; is_ready = 1; can_split = 0 }
+    $1 == "who" { who = $2 }
+    $1 == "effort" { effort = $2 }
+    $1 == "interruptible" { can_split = 1 }
+    $1 == "after" && !is_done[$2] { is_ready = 0 }
+    { print }
+    $1 == "start" { print "today 2027-01-11" }
+    END { close_task() }'
+}
+
+check_replan() {
+  generate "$1" "$2" | add_progress "$3" > plan
+  left=$(awk -v count="$3" '$1 == "effort" && seen++ >= count { sum += $2 } END { print sum + 0 }' plan)
+  if ! (ulimit -t 4 && "$PROGRAM" plan > report); then
+    echo "$1 people, reach $2, $3 done: failed, or took over 4 s"
+    failures=$((failures + 1))
+  elif ! grep -q "^As of .* with ${left}h of work left" report; then
+    echo "$1 people, reach $2, $3 done: the bookings don't add up to ${left}h"
+    failures=$((failures + 1))
+  fi
+}
+
 failures=0
 check 50 300 "3058306531 4771672"
 check 1 300 "4023372096 4484930"
@@ -42,4 +73,8 @@ check 5 300 "2023843281 4486241"
 check 500 300 "271881893 3676267"
 check 10 3 "753562982 4847399"
 check 50 10000 "593416820 4569465"
+check_replan 50 300 0
+check_replan 1 300 1000
+check_replan 50 10000 5000
+check_replan 10 3 10000
 [ $failures = 0 ]
