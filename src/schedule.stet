@@ -43,6 +43,11 @@ pub type Schedule {
       is_on_the_clock(@project.people[work.person].calendar.stated, placement)
     }
   }
+  claim every task in 0..@placements.size {
+    if @placements[task] is some(placement) {
+      keeps_progress(@project, @project.tasks[task], placement)
+    }
+  }
 
   // Each task has its own turn, and has the earliest time that those before it left.
   claim every task in 0..@placements.size {
@@ -70,7 +75,7 @@ pub type Schedule {
     }
   }
 
-// The pieces add up to exactly the stated effort, and only an interruptible task has several.
+// The pieces add up to exactly the effort that's left, and only an interruptible task has several.
 spec fn gets_its_effort(task: Task, placement: Placement) -> Bool {
   work = task.work else return placement.pieces.size == 0
   placement.pieces.sum(piece => piece.to - piece.from) == work.effort
@@ -89,6 +94,16 @@ spec fn starts_when_allowed(
       before.task < all.size
         and all[before.task] is some(earlier)
         and earlier.finish + before.lag <= placement.start
+    }
+}
+
+// A done task has its stated finish, and a begun one that can't be split skips no working minute.
+spec fn keeps_progress(project: Project, task: Task, placement: Placement) -> Bool {
+  (if task.done is some(done) { placement.finish == done.at and done.at <= project.now() })
+    and if task.work is some(work) and work.has_begun and not work.is_interruptible {
+      project.people.get(work.person) is some(person)
+        and person.calendar.stated.minutes_before(placement.start)
+          == person.calendar.stated.minutes_before(project.now())
     }
 }
 
@@ -226,6 +241,37 @@ pub proof fn nobody_does_two_things_at_once(schedule: Schedule, a: Size, b: Size
   }
 }
 
+// Nobody is booked before today or for a done task, and such a task keeps its stated finish.
+pub proof fn the_past_is_never_rewritten(schedule: Schedule, today: Time) {
+  require schedule.project.today == today
+  claim every person, agenda in schedule.agendas {
+    every booking in agenda.bookings {
+      schedule.project.people[person].calendar.stated.minutes_before(today) <= booking.span.from
+        and schedule.project.tasks[booking.task].done is none
+    }
+  }
+
+  claim every task, stated in schedule.project.tasks {
+    if stated.done is some(done) and schedule.placements[task] is some(placed) {
+      placed.finish == done.at
+    }
+  }
+}
+
+// Unless a begun task is interruptible, its person does nothing else until it's finished.
+pub proof fn begun_work_is_not_put_aside(schedule: Schedule, task: Size) {
+  require task < schedule.placements.size
+  claim if schedule.project.tasks[task].work is some(work)
+      and work.has_begun
+      and not work.is_interruptible
+      and schedule.placements[task] is some(placed) {
+    end = schedule.project.people[work.person].calendar.stated.minutes_before(placed.finish)
+    every booking in schedule.agendas[work.person].bookings {
+      booking.task == task or end <= booking.span.from
+    }
+  }
+}
+
 pub fn Schedule.new(take project: Project) -> Schedule {
   agendas = List.filled(project.people.size, Agenda.new())
   placements = List<Placement?>.filled(project.tasks.size, none)
@@ -284,6 +330,10 @@ pub fn Schedule.with_placed(take self, task: Size) -> Schedule {
     calendar = @project.people[work.person].calendar
     earliest = calendar.worked_before(ready.at)
     pieces = @agendas[work.person].book(task, earliest, work.effort, work.is_interruptible)
+    if work.must_carry_on() and pieces[0].from != calendar.worked_before(@project.now()) {
+      panic("work that has to carry on is ready today, and is placed first")
+    }
+
     placement.start = calendar.time_of(pieces[0].from, from: ready.at) else fail OutOfTime { task }
     last_minute = calendar.time_of(pieces[pieces.size - 1].to - 1, from: placement.start)
       else fail OutOfTime { task }
