@@ -97,27 +97,100 @@ printed but this, with exit code 2, and a deadline on that task may help:
 
     level: found no schedule with time for icons (bob), though one may exist
 
+## Replanning
+
+Record progress in the same file, and the rest is leveled from today:
+
+    project Sensor board
+    start 2027-01-04
+    today 2027-01-11                     # with no time of day, 00:00
+
+    person ann
+    person bob
+
+    task design
+      who ann
+      effort 16h
+      done 2027-01-06 12:00              # with no time of day, the end of that day
+    milestone order                      # done, if it falls no later than today
+      after design
+      deadline 2027-01-06
+    task firmware
+      who bob
+      effort 16h
+      after design
+      left 20h                           # it has begun, and needs this much more
+    task jig
+      who ann
+      effort 6h
+    task bringup
+      who ann
+      effort 8h
+      after order +7d
+    task demo
+      who bob
+      effort 4h
+      after bringup, firmware
+
+The table lists every task. The chart, the delays and the chain begin at today and leave out what's
+done, and aren't printed if everything is.
+
+    Sensor board
+    As of Mon 2027-01-11 00:00, with 38h of work left.
+    Finishes Thu 2027-01-14 16:00.
+    ...
+    Task      Who    Effort  Start                 Finish                Deadline
+    design    ann      done                        Wed 2027-01-06 12:00
+    order              done                        Wed 2027-01-06 12:00  Wed 2027-01-06 24:00 met
+    jig       ann        6h  Mon 2027-01-11 09:00  Mon 2027-01-11 15:00
+    firmware  bob  20h left  Mon 2027-01-11 09:00  Wed 2027-01-13 13:00
+    bringup   ann        8h  Wed 2027-01-13 12:00  Thu 2027-01-14 12:00
+    demo      bob        4h  Thu 2027-01-14 12:00  Thu 2027-01-14 16:00
+    ...
+    What fixes the finish date, latest first
+      demo (bob)
+        Thu 2027-01-14 12:00 to Thu 2027-01-14 16:00  gets 4h of work
+        waited for its prerequisite bringup
+      bringup (ann)
+        Wed 2027-01-13 12:00 to Thu 2027-01-14 12:00  gets 8h of work
+        Mon 2027-01-11 00:00 to Wed 2027-01-13 12:00  waits out the 7d lag after order
+        goes back to today
+
+A begun task that isn't interruptible carries on in its person's first working minute, even if a
+deadline is missed for it. An interruptible one competes like any other. A task that was done late
+still gives exit code 1, and `--why` only says when it was done.
+
+Past work isn't checked against efforts or calendars, but these are bad input:
+- `today` before the start, or `done` or `left` on a milestone or with no `today`.
+- `done` later than today, or both `done` and `left`. For work that was finished earlier today, give
+  both `done` and `today` a time of day.
+- A task that's done or begun while a prerequisite isn't done, or before it was allowed to start.
+- Two begun tasks of one person, where neither is interruptible.
+
 ## What's proved, and what's tested
 
 The proofs begin with a project that has been read: its tasks, and each person's week, holidays,
 leaves and special days. They end with the values that are printed, and not their words.
 
 Proved, of the tasks in any schedule, whatever order they're placed in:
-- Each task is worked on for exactly its effort, in minutes that are within its person's stated hours,
-  and all between its start and its finish. It's in one piece unless it's interruptible.
+- Each task that isn't done is worked on for exactly its effort, or what's left if it has begun, in
+  minutes that are within its person's stated hours, and all between its start and its finish. It's
+  in one piece unless it's interruptible.
+- Nobody is booked before today. A done task keeps its stated finish, and gets no work.
 - Two tasks of the same person never share a minute, and a person is booked for nothing else.
 - No task starts before the project, its not-before date, or a prerequisite's finish plus its lag.
-- No task could have gone earlier without moving one that was placed before it.
+- No work could have gone earlier without moving one that was placed before it.
 - `--daily` cuts each booking into times of day that are within that day's stated shifts, don't
   overlap, and add up to the booking.
 
 Proved, of the waits behind the list of delays and the chain:
-- Every minute from the start of the project to a task's finish has one cause, and it's true. A
-  prerequisite that's named is one that lets go last. A wait for a calendar has no working minute in it.
+- Every minute from today, or else the start of the project, to a task's finish has one cause, and
+  it's true. A prerequisite that's named is one that lets go last, and a lag is given its whole length
+  even if it began before today. A wait for a calendar has no working minute in it.
   A wait for a person names just the tasks that took that time, and each was placed before the task
   that waits. A gap that's called too short is too short.
-- The chain leads with no holes from a task's finish back to the start of the project, and each link
-  waited for the next. The finish date is the latest of all the tasks' finishes.
+- The chain leads with no holes from a task's finish back to today, or else the start of the project.
+  Each link waited for the next, and none is done. The finish date is the latest of all the finishes.
 - Asked about a stretch of time, a calendar names only stated holidays, leaves and special days that
   took a usual working minute from it, and never special hours that fall in a holiday or a leave. For
   each minute lost on a day with no `on` line, it names a holiday or a leave.
@@ -125,10 +198,13 @@ Proved, of the waits behind the list of delays and the chain:
 Proved, of a refusal: if a task "can't be finished", then the project has no schedule, whatever order
 its tasks are placed in.
 
-That every task gets placed is checked on every run.
+Checked on every run: that every task gets placed, that a done task finished between when it was
+allowed to start and today, and that a begun task that isn't interruptible gets its person's first
+working minute from today. Given that, it's proved that they do nothing else until it's finished.
 
 Only tested:
-- Reading the file, including dates, weekdays and who gets which holidays.
+- Reading the file, including dates, weekdays and who gets which holidays, taking `left` for the
+  effort, and which progress is refused.
 - Which task is delayed: room, ties, giving way and the choice among the four orders.
 - Whether a deadline is missed, the exit code, which task a refusal names, and that a project that
   overbooking wouldn't finish is always told so.
@@ -136,11 +212,12 @@ Only tested:
 - All that's printed: the words, days and times, the waits that the list of delays leaves out, which
   calendar is asked and about what stretch, and the chart.
 
-On generated projects of up to 12 tasks, which may start at any minute, the order, the bookings, the
-summary, the table, the chart, the delays and every task's chain are compared with a minute-by-minute
-model, and so is the choice between the two refusals for lack of time. Other refusals and the exit
-codes have fixed examples.
+On generated projects of up to 12 tasks, which may start at any minute and may be replans, the order,
+the bookings, the summary, the table, the chart, the delays and every task's chain are compared with a
+minute-by-minute model. So are the choice between the two refusals for lack of time, and whether a
+prerequisite allows a task to be done or begun. Other refusals and the exit codes have fixed examples.
 
 10,000 tasks take up to about two seconds, and a test holds six shapes of random project to four. With
 50 people and up to two prerequisites for each task, they take 1.3 s. At worst, time grows with the
-square of the number of tasks: 20,000 for 100 people take 4 s, and 80,000 for 400 take 45 s.
+square of the number of tasks: 20,000 for 100 people take 4 s, and 80,000 for 400 take 45 s. A replan
+takes no longer to level, and with half the tasks done it takes less than half the time.
