@@ -53,8 +53,8 @@ None.
 - A finish at midnight is shown as 24:00 on the day before. But a milestone that's put there by a
   not-before date or the project's start, directly or not, is shown at 00:00 on the day that begins.
   So is a task that was done in the very minute that such a date allowed it to start.
-- A task may be done in the very minute that it was allowed to start, and may have begun if that
-  minute is today. A task that's done or begun still needs its `who` and `effort` lines.
+- A task may be done in the very minute that it was allowed to start, and may have begun if that's
+  the very minute of `today`. A task that's done or begun still needs its `who` and `effort` lines.
 - A mistake in a task's progress is reported at its `done` or `left` line. If it's behind a milestone
   that isn't done, that milestone is named, and not what the milestone waits for.
 - If today has a time of day, the chart and `--daily` still count all of that day's hours as the

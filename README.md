@@ -208,6 +208,7 @@ Only tested:
 - Which task is delayed: room, ties, giving way and the choice among the four orders.
 - Whether a deadline is missed, the exit code, which task a refusal names, and that a project that
   overbooking wouldn't finish is always told so.
+- Which tasks and milestones count as done, and so are left out of the chart, the delays and the chain.
 - Whether an `on` day lost time on the whole, and which of several overlapping absences is named.
 - All that's printed: the words, days and times, the waits that the list of delays leaves out, which
   calendar is asked and about what stretch, and the chart.

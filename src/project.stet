@@ -39,7 +39,12 @@ pub fn Task.person(self) -> Size? { @work?.person else @done?.person }
 pub data Prerequisite { task: Size, lag: Minutes }
 
 // Returns the time from which work is booked and waits are explained.
-pub fn Project.now(self) -> Time { @today else @start }
+pub fn Project.now(self) -> Time {
+  // The claims about timelines and chains rest on this time, so it has a claim of its own.
+  claim if @today is none { result == @start } else { @today == result }
+
+  @today else @start
+}
 
 // Returns a task's name with its person's, as in "icons (bob)" or "live (milestone)".
 pub fn Project.label(self, task: Size) -> Text {
