@@ -270,6 +270,18 @@ pub proof fn begun_work_is_not_put_aside(schedule: Schedule, task: Size) {
       booking.task == task or end <= booking.span.from
     }
   }
+
+  // No booking comes before the first minute from today, and the task's one piece begins there.
+  if schedule.project.tasks[task].work is some(work) and schedule.placements[task] is not none {
+    stated = schedule.project.people[work.person].calendar.stated
+    prove every booking in schedule.agendas[work.person].bookings {
+      stated.minutes_before(schedule.project.now()) <= booking.span.from
+    } by {
+      if schedule.placements[booking.task] is some(other) {
+        minutes_in_order(stated, schedule.project.now(), other.start)
+      }
+    }
+  }
 }
 
 pub fn Schedule.new(take project: Project) -> Schedule {
