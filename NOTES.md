@@ -1,7 +1,10 @@
 # Notes
 
 ## Open questions
-None.
+- Should an urgent task put aside a begun task that can't be split? The ticket for `urgent` says that
+  an urgent task never waits for one that isn't, but rule 10 says that the begun task's person does
+  nothing else first, and the ticket doesn't name that rule. So rule 10 is kept: the urgent task waits,
+  and its delay names the begun one. Marking that one `interruptible` lets the urgent task in.
 
 ## Rules that must always hold
 1. Nobody is booked beyond their hours on any day, or for two things at once.
@@ -16,12 +19,17 @@ None.
 9. The past is never rewritten: nothing is booked before today, and a done task keeps its stated
    finish and gets no work.
 10. Unless a begun task is interruptible, its person does nothing else first.
+11. An urgent task never waits for its person to work on one that isn't urgent, except as rule 10
+    demands. All that an urgent task or milestone depends on, directly or not, is urgent too.
 
 ## Other rules
 - A task has one person. Shared work is written as a task for each, with a milestone after them.
 - A deadline is a goal. A schedule that misses one is still printed.
-- The task with the least room is booked first. Three other orders are tried too, and no more. One of
-  them is used only if it's strictly better, and the summary then says so.
+- Urgent tasks are booked before the rest in every order, and never give way to them, even if a
+  deadline is missed, the finish is later or no order fits.
+- Among the urgent tasks, and then among the rest, the one with the least room is booked first. Three
+  other orders are tried too, and no more. One of them is used only if it's strictly better, and the
+  summary then says so.
 - A task's room is its person's working time between when it's ready and when it's due, less its
   effort. It's due in time for every deadline that depends on it, and for the finish that the project
   would have if people could be overbooked. A tie goes to the task that's due first, and then to the
@@ -29,8 +37,9 @@ None.
 - A task that turns out to have held up one with less room gives way to it, and the project is leveled
   again, in at most 12 passes. It keeps its place only where prerequisites and other tasks that gave
   way put it first. The first pass is one of the other orders.
-- Begun tasks that can't be split are booked before all others in every order, in the order of the
-  file, and never give way. In a replan, no work is ready before today, so room counts from then.
+- Begun tasks that can't be split are booked before all others in every order, even urgent ones, in the
+  order of the file, and never give way. In a replan, no work is ready before today, so room counts
+  from then.
 - Of two schedules, the better has fewer missed deadlines, then less lateness in all, and then the
   earlier finish.
 - A wait for a person names every task that had its pick of their time first and took some of the wait,
