@@ -21,6 +21,7 @@ pub data Task {
   prerequisites: List<Prerequisite> = [],
   not_before: Time? = none,
   deadline: Time? = none,
+  is_marked_urgent: Bool = false,
 } where work is none or done is none
 
 pub type Effort = Minutes where it > 0

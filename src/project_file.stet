@@ -136,14 +136,14 @@ fn parse_task(section: Section, people: Names, tasks: Names, today: Time?) -> Ta
   }
 
   is_milestone = section.head.keyword == "milestone"
-  var once: List<Str> = ["not-before", "deadline"]
+  var once: List<Str> = ["not-before", "deadline", "urgent"]
   if not is_milestone {
     once = ["who", "effort", "interruptible", "done", "left"] + once
   }
 
   check_keywords(section.body, "for a {section.head.keyword}", once, repeated: ["after"])
 
-  var task = Task { name: section.name }
+  var task = Task { name: section.name, is_marked_urgent: parse_flag(section, "urgent") }
   if not is_milestone {
     work = parse_work(section, people)
     match parse_progress(section, today) {
@@ -171,12 +171,14 @@ fn parse_work(section: Section, people: Names) -> Work {
   effort = find(section.body, "effort")
     else fail section.head.mistake("'{section.name}' needs an 'effort' line")
 
-  flag = find(section.body, "interruptible")
-  if flag is some(line) and not line.words.is_empty() {
-    fail line.mistake("'interruptible' takes nothing after it")
-  }
+  is_interruptible = parse_flag(section, "interruptible")
+  Work { person, effort: parse_effort(effort), is_interruptible }
+}
 
-  Work { person, effort: parse_effort(effort), is_interruptible: flag is not none }
+fn parse_flag(section: Section, keyword: Str) -> Bool {
+  line = find(section.body, keyword) else return false
+  if not line.words.is_empty() { fail line.mistake("'{keyword}' takes nothing after it") }
+  true
 }
 
 fn parse_effort(line: Line) -> Effort {

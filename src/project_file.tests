@@ -84,7 +84,7 @@ test "a mistake is reported with its line" {
   expect mistake_in("after") == "6: 'after' needs the name of a task"
   expect mistake_in("milestone m;after a +1d +2d") == "7: +2d has to follow the name of a task"
   expect mistake_in("milestone m;who ann")
-    == "7: 'who' means nothing for a milestone, where the choices are: not-before, deadline, after"
+    == "7: 'who' means nothing for a milestone, where the choices are: not-before, deadline, urgent, after"
   expect mistake_in("person bob;works mon-fri 9:00-17:00;works fri 9:00-12:00")
     == "8: bob already has hours for Fri"
   expect mistake_in("person bob;on 2027-01-09 9:00-17:00;on 2027-01-09 9:00-12:00")
@@ -122,6 +122,15 @@ test "progress needs a today, and a milestone takes none" {
   expect mistake_in("milestone m;left 1h").starts_with("7: 'left' means nothing for a milestone")
   expect mistake_in("milestone m;done 2027-01-05")
     .starts_with("7: 'done' means nothing for a milestone")
+}
+
+test "urgent comes once, by itself, under a task or a milestone" {
+  expect mistake_in("urgent;milestone m;urgent") == "no mistake"
+  expect mistake_in("urgent 1") == "6: 'urgent' takes nothing after it"
+  expect mistake_in("milestone m;urgent a") == "7: 'urgent' takes nothing after it"
+  expect mistake_in("urgent;urgent") == "7: 'urgent' was already given on line 6"
+  expect mistake_in("person bob;urgent").starts_with("7: 'urgent' means nothing for a person")
+  expect parse("start 2027-01-04\nurgent\nmilestone m") fails Mistake { line_number: some(2), .. }
 }
 
 test "a cycle is spelled out" {

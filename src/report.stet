@@ -44,14 +44,19 @@ fn summary(leveled: Leveled) -> Text {
     )
   }
 
+  urgent = schedule.remaining_marked_urgent()
+  if not urgent.is_empty() { text.add("Urgent: {names(schedule, urgent)}.\n") }
   if rule_note(leveled.rule) is some(note) { text.add("{note}\n") }
   late = schedule.late_tasks()
   if not late.is_empty() {
-    names = late.map(task => schedule.project.tasks[task].name[..]).join(", ")
-    text.add("Misses {late.size.with_noun("deadline", "deadlines")}: {names}.\n")
+    text.add("Misses {late.size.with_noun("deadline", "deadlines")}: {names(schedule, late)}.\n")
   }
 
   text
+}
+
+fn names(schedule: Schedule, tasks: [Size]) -> Text {
+  tasks.map(task => schedule.project.tasks[task].name[..]).join(", ")
 }
 
 table rule_note(rule: leveling.Rule) -> Str? {

@@ -18,6 +18,22 @@ test "the summary says when work toward deadlines went first" {
     """
 }
 
+test "the summary names what's marked urgent in the order of the file, before the order that won" {
+  project = project_of("""
+    milestone shipped;after b;urgent
+    task a;who ann;effort 8h
+    task b;who bob;effort 40h;after a
+    task promised;who ann;effort 8h;deadline 2027-01-05 12:00;urgent
+    """)
+  expect summary(leveling.level(project)) == """
+    Finishes Tue 2027-01-12 17:00.
+    If people could be overbooked, it would finish Mon 2027-01-11 17:00.
+    Urgent: shipped, promised.
+    Work toward deadlines went first, which did better than least room first.
+
+    """
+}
+
 test "a milestone isn't shown on the day before its not-before date" {
   leveled =
     leveling.level(project_of("milestone go;not-before 2027-01-11;milestone m;after go +1d"))

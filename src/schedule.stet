@@ -396,6 +396,10 @@ pub fn Schedule.remaining_by_start(self) -> List<Size> {
   @tasks_by_start().filter(task => not @is_done(task))
 }
 
+pub fn Schedule.remaining_marked_urgent(self) -> List<Size> {
+  @tasks().filter(task => @project.tasks[task].is_marked_urgent and not @is_done(task))
+}
+
 pub fn Schedule.booked_minutes(self) -> Size {
   @agendas.sum(agenda => agenda.bookings.sum(booking => booking.span.to - booking.span.from))
 }
