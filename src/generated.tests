@@ -64,6 +64,7 @@ pub data Plan {
   holiday: Date,
   leaves: [(Person, Date, Date); 2],
   special_day: (Person, Date, (Hour, Minute), (EffortHours, Minute)),
+  urgent: [u8?; 3]?,  // Picks the tasks that have an `urgent` line.
 }
 
 pub data Work { person: Person, effort: Int, is_interruptible: Bool }
@@ -153,6 +154,18 @@ pub fn Plan.left(self, task: Int) -> Int? {
 
 pub fn Plan.carries_on(self, task: Int) -> Bool {
   @stated_work(task)?.is_interruptible == false and @left(task) is not none
+}
+
+pub fn Plan.is_marked_urgent(self, task: Int) -> Bool {
+  picks = @urgent else return false
+  picks.any(pick => pick is some(drawn) and Int(drawn) % @size() == task)
+}
+
+pub fn Plan.is_urgent(self, task: Int) -> Bool {
+  if @is_done(task) { return false }
+  @is_marked_urgent(task) or List.filled_by(@size(), later => later).any(later => {
+    @prerequisites(later).any(((before, _)) => before == task) and @is_urgent(later)
+  })
 }
 
 // Returns the tasks and milestones that aren't done.
@@ -246,6 +259,7 @@ pub fn Plan.text(self) -> Text {
       text.add("milestone t{task}\n")
     }
 
+    if @is_marked_urgent(task) { text.add("urgent\n") }
     for (before, lag) in @prerequisites(task) { text.add("after t{before} +{lag}m\n") }
     if @draft(task).not_before is some(when) { text.add("not-before {@when_text(when)}\n") }
     if @draft(task).deadline is some(when) { text.add("deadline {@when_text(when)}\n") }

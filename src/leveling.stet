@@ -48,10 +48,12 @@ pub fn level(project: Project) -> Leveled {
 
   order = project.dependency_order()
   draft_finish = draft_finish_of(project, order)
+  is_urgent = project.urgency()
   var best: Leveled? = none, first_failure: NoneFound? = none
   for rule in Rule.all {
     horizon = if rule is :deadlines_first { clock.end_of_time } else { draft_finish }
-    schedule = follow(project, rule, due_times(project, order, horizon)) catch OutOfTime { task } {
+    due = due_times(project, order, horizon)
+    schedule = follow(project, rule, due, is_urgent) catch OutOfTime { task } {
       // Someone who leaves for good may still get through their tasks in another order.
       first_failure = first_failure else NoneFound { task }
       continue
@@ -137,23 +139,23 @@ type GivesWay = List<List<Size>>
 
 // A task competes only once its prerequisites are placed, so one with more room may have taken its
 // time by then. Under least room, that one gives way and everything is placed again.
-fn follow(project: Project, rule: Rule, due: [Time]) -> Schedule {
+fn follow(project: Project, rule: Rule, due: [Time], is_urgent: [Bool]) -> Schedule {
   claim if succeeds { identical(result.project, project) }
 
   var gives_way = GivesWay.filled(project.tasks.size, [])
-  var schedule = place_all(project, rule, due, gives_way)
+  var schedule = place_all(project, rule, due, is_urgent, gives_way)
   if rule is not :least_room { return schedule }
   for _ in 1..max_passes {
-    if not give_way(edit gives_way, schedule, due) { break }
-    schedule = place_all(project, rule, due, gives_way)
+    if not give_way(edit gives_way, schedule, due, is_urgent) { break }
+    schedule = place_all(project, rule, due, is_urgent, gives_way)
   }
 
   schedule
 }
 
 // Makes each task that held up a tighter one give way to the last such task that it can, unless it
-// has to carry on. Returns whether any did.
-fn give_way(edit gives_way: GivesWay, schedule: Schedule, due: [Time]) -> Bool {
+// has to carry on, or is urgent and the tighter one isn't. Returns whether any did.
+fn give_way(edit gives_way: GivesWay, schedule: Schedule, due: [Time], is_urgent: [Bool]) -> Bool {
   rooms = List.filled_by(due.size, task => room(schedule, task, due[task]))
   for task, edit tighter in gives_way { tighter.retain(other => rooms[other] < rooms[task]) }
 
@@ -161,7 +163,10 @@ fn give_way(edit gives_way: GivesWay, schedule: Schedule, due: [Time]) -> Bool {
   var gave_way = List.filled(due.size, false), batch = List<HeldUp>()
   for task in reverse schedule.tasks_by_turn() {
     roomier = in_the_way(schedule, task, other => {
-      rooms[other] > rooms[task] and not gave_way[other] and not carries_on[other]
+      rooms[other] > rooms[task]
+        and not gave_way[other]
+        and not carries_on[other]
+        and (is_urgent[task] or not is_urgent[other])
     })
 
     if roomier.is_empty() { continue }
@@ -223,23 +228,36 @@ fn room(schedule: Schedule, task: Size, due: Time) -> Int {
 }
 
 // Of the tasks that wait for no other to be placed, the one with the lowest priority goes next. Its
-// last part is the task, so the order of the file settles a tie.
-type Priority = (Int, Int, Size)
+// first part is the position of its tier, and its last is the task, so the order of the file
+// settles a tie.
+type Priority = (Int, Int, Int, Size)
 
-fn priority(schedule: Schedule, rule: Rule, task: Size, due: Time) -> Priority {
+// Every rule keeps these in this order.
+type Tier = no_work | carries_on | urgent | ordinary
+
+fn priority(schedule: Schedule, rule: Rule, task: Size, due: Time, is_urgent: Bool) -> Priority {
   // A milestone or a done task takes nobody's time, and placing it at once lets the tasks behind it
   // compete.
-  work = schedule.project.tasks[task].work else return (Int.min_value(), 0, task)
+  work = schedule.project.tasks[task].work else return (Int(Tier.no_work), 0, 0, task)
 
   // All that a begun task waits for is done, so this puts it ahead of any other work.
-  if work.must_carry_on() { return (Int.min_value(), 1, task) }
+  if work.must_carry_on() { return (Int(Tier.carries_on), 0, 0, task) }
+
+  // An urgent task waits only for urgent ones, so they're all placed before any ordinary work.
+  tier = Int(if is_urgent { Tier.urgent } else { Tier.ordinary })
   match rule {
-    :least_room | :first_pass => (room(schedule, task, due), due, task)
-    :soonest_due | :deadlines_first => (due, room(schedule, task, due), task)
+    :least_room | :first_pass => (tier, room(schedule, task, due), due, task)
+    :soonest_due | :deadlines_first => (tier, due, room(schedule, task, due), task)
   }
 }
 
-fn place_all(project: Project, rule: Rule, due: [Time], gives_way: GivesWay) -> Schedule {
+fn place_all(
+  project: Project,
+  rule: Rule,
+  due: [Time],
+  is_urgent: [Bool],
+  gives_way: GivesWay,
+) -> Schedule {
   claim if succeeds { identical(result.project, project) }
 
   waits_for = wait_graph(project, gives_way)
@@ -249,16 +267,19 @@ fn place_all(project: Project, rule: Rule, due: [Time], gives_way: GivesWay) -> 
     List.filled_by(project.tasks.size, task => waits_for.successors(task).size)
   for task, count in unplaced_before {
     if count == 0 {
-      candidates.push(priority(schedule, rule, task, due[task]), (a, b) => a < b)
+      candidates.push(priority(schedule, rule, task, due[task], is_urgent[task]), (a, b) => a < b)
     }
   }
 
-  while candidates.pop((a, b) => a < b) is some((_, _, task)) {
+  while candidates.pop((a, b) => a < b) is some((_, _, _, task)) {
     schedule = schedule.with_placed(task)
     for follower in followers.successors(task) {
       unplaced_before[follower] -= 1
       if unplaced_before[follower] == 0 {
-        candidates.push(priority(schedule, rule, follower, due[follower]), (a, b) => a < b)
+        candidates.push(
+          priority(schedule, rule, follower, due[follower], is_urgent[follower]),
+          (a, b) => a < b,
+        )
       }
     }
   }

@@ -131,6 +131,27 @@ test "a project is refused only if no rule can finish it" {
   expect level(project_of("{tasks};task more;who ann;effort 5h")) fails NoneFound { .. }
 }
 
+test "an urgent task gives way to a tighter one only if that one is urgent too" {
+  tasks = """
+    task docs;who ann;effort 8h;urgent
+    task code;who bob;effort 4h
+    task review;who ann;effort 2h;after code
+    task fix;who bob;effort 24h;after review
+    """
+  expect leveled_times(tasks)[0] == "docs Mon 04 09:00 to Mon 04 17:00"
+  expect leveled_times("{tasks};urgent")[0] == "docs Mon 04 15:00 to Tue 05 15:00"
+}
+
+test "an urgent task keeps its place even if no order then fits" {
+  tasks = """
+    off 2027-01-06..9999-12-31
+    task whole;who ann;effort 12h
+    task call;who ann;effort 1h;not-before 2027-01-05
+    """
+  expect leveled_times(tasks)[1] == "call Tue 05 13:00 to Tue 05 14:00"
+  expect level(project_of("{tasks};urgent")) fails NoneFound { task: 0 }
+}
+
 type DaysToSpare = Int where -1 <= it <= 2
 
 // Someone leaves for good, at about the time when the draft has them do their last work.
@@ -193,6 +214,34 @@ test "begun work that can't be split takes its person's first minutes from today
   }
 }
 
+test "no urgent task could have used time that went to one that isn't urgent" (plan: Plan) {
+  slots = plan.printed_slots(plan.level())
+  may_go_first = List.filled_by(plan.size(), task => plan.is_urgent(task) or plan.carries_on(task))
+  for task in plan.remaining().filter(task => plan.is_urgent(task)) {
+    work = plan.work(task) else continue
+    taken = Set.of(
+      slots
+        .filter(
+          slot => slot.person == work.person and slot.task != task and may_go_first[slot.task]
+        )
+        .map(slot => slot.minute)
+    )
+
+    // Without its last minute, the time that such tasks left it is too little.
+    last_minute = plan.extent(slots, task).1 - 1
+    minutes = plan.working_minutes(work.person, plan.ready(slots, task), last_minute)
+    gaps = minutes.split_where(minute => taken.has(minute)).map(gap => gap.size)
+    expect gaps.all(gap => gap < work.effort)
+    expect gaps.sum() < work.effort or not work.is_interruptible
+  }
+}
+
+test "if everything is urgent, the bookings are as if nothing were" (plan: Plan) {
+  unmarked = Plan { ..plan, urgent: none }
+  all_marked = project_file.parse(unmarked.text().replace("\nwho ", "\nurgent\nwho "))
+  expect plan.printed_slots(level(all_marked).schedule) == plan.printed_slots(unmarked.level())
+}
+
 test "room, ties and the choice among the orders agree with a plain model" (plan: Plan) {
   leveled = plan.leveled()
   expected = model.level(plan)
@@ -207,12 +256,13 @@ test "room, ties and the choice among the orders agree with a plain model" (plan
 }
 
 // Returns the tasks that have to go before this one, by way of any others: its prerequisites, and
-// those of its person that have less room.
+// those of its person that are as urgent and have less room.
 fn rightly_ahead(plan: Plan, rooms: [Int], task: Int) -> Set<Int> {
   graph.reachable([task], later => List.filled_by(plan.size(), other => other).filter(other => {
     plan.prerequisites(later).any(((before, _)) => before == other)
       or (plan.work(later) is some(work)
         and plan.work(other)?.person == work.person
+        and plan.is_urgent(other) == plan.is_urgent(later)
         and rooms[other] < rooms[later])
   }))
 }
@@ -229,6 +279,7 @@ test "a task waits for one with more room only if that one has to go first" (pla
       for other in ahead {
         expect rooms[other] <= rooms[task]
           or plan.carries_on(other)
+          or (plan.is_urgent(other) and not plan.is_urgent(task))
           or rightly_ahead(plan, rooms, task).has(other)
       }
     }

@@ -95,6 +95,7 @@ fn in_order(plan: Plan, order: Order) -> Model {
     for task in reverse model.tasks.keys() {
       for other in model.held_up_by(plan, task) {
         if plan.carries_on(other) { continue }
+        if plan.is_urgent(other) and not plan.is_urgent(task) { continue }
         is_needed = graph.reachable([task], later => model.waits_for(plan, later)).has(other)
         is_done = model.gives_way[kept..].any(((moved, _)) => moved == other)
         if room[other] > room[task] and not is_needed and not is_done {
@@ -159,12 +160,15 @@ fn Model.ready(self, plan: Plan, task: Int) -> Int {
   if plan.work(task) is none { ready } else { max(ready, plan.now()) }
 }
 
-// The lowest goes next. What takes no time comes first, and then begun work that can't be split.
+// The lowest goes next. What takes no time comes first, then begun work that can't be split, and
+// then urgent work.
 fn Model.rank(self, plan: Plan, task: Int, due: Int) -> (Int, Int, Int, Int) {
   work = plan.work(task) else return (0, 0, 0, task)
   if plan.carries_on(task) { return (1, 0, 0, task) }
   room = minutes_between(plan, work.person, @ready(plan, task), due) - work.effort
-  if @order is :least_room | :first_pass { (2, room, due, task) } else { (2, due, room, task) }
+  tier = if plan.is_urgent(task) { 2 } else { 3 }
+  if @order is :least_room | :first_pass { return (tier, room, due, task) }
+  (tier, due, room, task)
 }
 
 fn Model.place(edit self, plan: Plan, task: Int) {

@@ -66,6 +66,12 @@ pub fn Project.dependency_order(self) -> List<Size> {
   order.map(task => Size(task))
 }
 
+// Returns whether each task is urgent: it's marked so, or one that is depends on it, directly or
+// not. A mark on what's done reaches no work, since all that it depends on is done too.
+pub fn Project.urgency(self) -> List<Bool> {
+  @dependency_graph().descendants(@tasks.map(task => task.is_marked_urgent))
+}
+
 // The task couldn't be finished before the calendar ends, with the year 9999.
 pub data OutOfTime { task: Size }
 

@@ -73,6 +73,9 @@ test "the summary, the table and the chain behind the finish agree with a plain 
     )
   }
 
+  urgent = plan.remaining().filter(task => plan.is_marked_urgent(task)).map(task => "t{task}")
+  if not urgent.is_empty() { lines.push("Urgent: {urgent.join(", ")}.") }
+
   better = "which did better than least room first."
   if expected.order is :first_pass {
     lines.push("Some tasks went ahead of tighter ones, {better}")
