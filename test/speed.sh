@@ -66,6 +66,18 @@ check_replan() {
   fi
 }
 
+# Marks one task in this many as urgent.
+check_urgent() {
+  generate "$1" "$2" | awk -v step="$3" '{ print } $1 == "task" && ++seen % step == 0 { print "urgent" }' > plan
+  if ! (ulimit -t 4 && "$PROGRAM" plan > report); then
+    echo "$1 people, reach $2, 1 in $3 urgent: failed, or took over 4 s"
+    failures=$((failures + 1))
+  elif [ "$(awk '$1 == "Urgent:" { print NF - 1 }' report)" != $((10000 / $3)) ]; then
+    echo "$1 people, reach $2, 1 in $3 urgent: the summary doesn't name them all"
+    failures=$((failures + 1))
+  fi
+}
+
 failures=0
 check 50 300 "3058306531 4771672"
 check 1 300 "4023372096 4484930"
@@ -77,4 +89,7 @@ check_replan 50 300 0
 check_replan 1 300 1000
 check_replan 50 10000 5000
 check_replan 10 3 10000
+check_urgent 50 300 10
+check_urgent 1 300 100
+check_urgent 50 10000 1
 [ $failures = 0 ]
