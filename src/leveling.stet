@@ -9,6 +9,7 @@ import ./clock { Time }
 import ./precedence { Precedence }
 import ./project { OutOfTime, Project }
 import ./schedule { Schedule }
+import ./urgent
 
 // Which task goes first. Least room is the usual rule, but it can put a short task behind a long
 // one that uses up all its room, and it values the finish date as highly as a deadline. The others
@@ -43,6 +44,8 @@ pub fn level(project: Project) -> Leveled {
   // A schedule's rules are about its own project, so that has to be the one that was stated.
   claim if succeeds { identical(result.schedule.project, project) }
 
+  claim if succeeds { urgent.goes_first(result.schedule, project.urgency()) }
+
   // Only the draft can show that there's no schedule at all.
   claim if fails OutOfTime(_) { is_impossible(project) }
 
@@ -65,7 +68,12 @@ pub fn level(project: Project) -> Leveled {
     best = Leveled { schedule, rule, draft_finish }
   }
 
-  best else fail (first_failure else panic("each rule gives a schedule or a failure"))
+  leveled = best else fail (first_failure else panic("each rule gives a schedule or a failure"))
+  if not urgent.is_placed_first(leveled.schedule, is_urgent) {
+    panic("every rule places urgent tasks first")
+  }
+
+  leveled
 }
 
 // Returns what's bad about a schedule, worst first: missed deadlines, their lateness, and the
