@@ -97,6 +97,34 @@ printed but this, with exit code 2, and a deadline on that task may help:
 
     level: found no schedule with time for icons (bob), though one may exist
 
+## Urgent tasks
+
+An `urgent` line, once under a task or a milestone and with nothing after it, makes it jump the queue:
+
+    start 2027-01-04
+    person ann
+    task report
+      who ann
+      effort 16h
+      deadline 2027-01-05
+    task hotfix
+      who ann
+      effort 4h
+      urgent
+
+All that it depends on, directly or not, is urgent too. Urgent tasks are booked first, by the usual
+rules among themselves, and the rest fit into the time that's left. That holds even if a deadline is
+missed for it, the project finishes later, or someone who leaves for good runs out of time. The summary
+names those that have the line themselves:
+
+    Finishes Wed 2027-01-06 13:00.
+    If people could be overbooked, it would finish Tue 2027-01-05 17:00.
+    Urgent: hotfix.
+    Misses 1 deadline: report.
+
+In a replan, the line has no effect on what's done. A begun task that isn't interruptible still carries
+on ahead of an urgent one, so mark it `interruptible` if it may be put aside.
+
 ## Replanning
 
 Record progress in the same file, and the rest is leveled from today:
@@ -157,8 +185,8 @@ done, and aren't printed if everything is.
         goes back to today
 
 A begun task that isn't interruptible carries on in its person's first working minute, even if a
-deadline is missed for it. An interruptible one competes like any other. A task that was done late
-still gives exit code 1, and `--why` only says when it was done.
+deadline is missed or an urgent task waits for it. An interruptible one competes like any other. A task
+that was done late still gives exit code 1, and `--why` only says when it was done.
 
 Past work isn't checked against efforts or calendars, but these are bad input:
 - `today` before the start, or `done` or `left` on a milestone or with no `today`.
@@ -202,10 +230,15 @@ Checked on every run: that every task gets placed, that a done task finished bet
 allowed to start and today, and that a begun task that isn't interruptible gets its person's first
 working minute from today. Given that, it's proved that they do nothing else until it's finished.
 
+It's also checked on every run that urgent tasks were placed before all other work, apart from begun
+work that can't be split. Given that, it's proved that an urgent task never waits for its person to do
+that other work, nor for a gap that it cuts too short.
+
 Only tested:
 - Reading the file, including dates, weekdays and who gets which holidays, taking `left` for the
   effort, and which progress is refused.
 - Which task is delayed: room, ties, giving way and the choice among the four orders.
+- Which tasks count as urgent, and which of them the summary names.
 - Whether a deadline is missed, the exit code, which task a refusal names, and that a project that
   overbooking wouldn't finish is always told so.
 - Which tasks and milestones count as done, and so are left out of the chart, the delays and the chain.
@@ -213,10 +246,11 @@ Only tested:
 - All that's printed: the words, days and times, the waits that the list of delays leaves out, which
   calendar is asked and about what stretch, and the chart.
 
-On generated projects of up to 12 tasks, which may start at any minute and may be replans, the order,
-the bookings, the summary, the table, the chart, the delays and every task's chain are compared with a
-minute-by-minute model. So are the choice between the two refusals for lack of time, and whether a
-prerequisite allows a task to be done or begun. Other refusals and the exit codes have fixed examples.
+On generated projects of up to 12 tasks, which may start at any minute, be replans and have urgent
+tasks, the order, the bookings, the summary, the table, the chart, the delays and every task's chain are
+compared with a minute-by-minute model. So are the choice between the two refusals for lack of time, and
+whether a prerequisite allows a task to be done or begun. Other refusals and the exit codes have fixed
+examples.
 
 10,000 tasks take up to about two seconds, and a test holds six shapes of random project to four. With
 50 people and up to two prerequisites for each task, they take 1.3 s. At worst, time grows with the
