@@ -197,42 +197,47 @@ Past work isn't checked against efforts or calendars, but these are bad input:
 
 ## What's proved, and what's tested
 
-The proofs begin with a project that has been read: its tasks, and each person's week, holidays,
-leaves and special days. They end with the values that are printed, and not their words.
+The proofs cover the schedule and the causes of its waits. Reading the file and printing the report are
+only tested. Tasks are placed in the schedule one at a time, and one that's placed earlier has first
+pick of its person's time.
 
-Proved, of the tasks in any schedule, whatever order they're placed in:
-- Each task that isn't done is worked on for exactly its effort, or what's left if it has begun, in
-  minutes that are within its person's stated hours, and all between its start and its finish. It's
-  in one piece unless it's interruptible.
+Proved, of the schedule, whatever order the tasks are placed in:
+- Each task that isn't done gets exactly its effort, or what's left if it has begun. All of that is
+  within its person's stated hours, and between its start and its finish.
+- Only an interruptible task is split around other work.
 - Nobody is booked before today. A done task keeps its stated finish, and gets no work.
 - Two tasks of the same person never share a minute, and a person is booked for nothing else.
 - No task starts before the project, its not-before date, or a prerequisite's finish plus its lag.
-- No work could have gone earlier without moving one that was placed before it.
+- No task could be worked on sooner without moving one that was placed before it.
+- The project's finish is the latest of all the tasks' finishes.
 - `--daily` cuts each booking into times of day that are within that day's stated shifts, don't
   overlap, and add up to the booking.
 
-Proved, of the waits behind the list of delays and the chain:
-- Every minute from today, or else the start of the project, to a task's finish has one cause, and
-  it's true. A prerequisite that's named is one that lets go last, and a lag is given its whole length
-  even if it began before today. A wait for a calendar has no working minute in it.
-  A wait for a person names just the tasks that took that time, and each was placed before the task
-  that waits. A gap that's called too short is too short.
-- The chain leads with no holes from a task's finish back to today, or else the start of the project.
-  Each link waited for the next, and none is done. The finish date is the latest of all the finishes.
-- Asked about a stretch of time, a calendar names only stated holidays, leaves and special days that
-  took a usual working minute from it, and never special hours that fall in a holiday or a leave. For
-  each minute lost on a day with no `on` line, it names a holiday or a leave.
+Proved, of the delays and the chain, from today or else the start of the project:
+- Every minute until a task's finish is put down to its work or to one true wait. A stretch of work,
+  or a wait for a person, includes the nights and days off within it.
+- A wait for a prerequisite names the one whose finish, plus its lag, comes last. The lag that's named
+  is the whole one, even if it began before today.
+- A wait for a person names just the tasks that took that time, and each was placed before the task
+  that waits. A gap that's called too short is shorter than the task.
+- A wait for a calendar has no working minute in it.
+- A holiday, a leave or a special day is named only if it's in the person's calendar, and took some of
+  their usual working time. Special hours within a holiday or a leave are never blamed.
+- If usual working time is lost on a day with no `on` line, a holiday or a leave is named for it.
+- The chain leads back from a task's finish with no holes. Each link waited for the next, and none is
+  done.
 
 Proved, of a refusal: if a task "can't be finished", then the project has no schedule, whatever order
 its tasks are placed in.
 
-Checked on every run: that every task gets placed, that a done task finished between when it was
-allowed to start and today, and that a begun task that isn't interruptible gets its person's first
-working minute from today. Given that, it's proved that they do nothing else until it's finished.
-
-It's also checked on every run that urgent tasks were placed before all other work, apart from begun
-work that can't be split. Given that, it's proved that an urgent task never waits for its person to do
-that other work, nor for a gap that it cuts too short.
+Checked on every run, and not proved:
+- Every task gets placed.
+- A done task finished between when it was allowed to start and today.
+- A begun task that isn't interruptible gets its person's first working minute from today. Given that,
+  it's proved that they do nothing else until it's finished.
+- Urgent tasks are placed before all other work, apart from such a begun task. Given that, it's proved
+  that the other work is never why an urgent task waits for its person. It may still fill a gap that
+  was already too short for the urgent task.
 
 Only tested:
 - Reading the file, including dates, weekdays and who gets which holidays, taking `left` for the
@@ -242,9 +247,13 @@ Only tested:
 - Whether a deadline is missed, the exit code, which task a refusal names, and that a project that
   overbooking wouldn't finish is always told so.
 - Which tasks and milestones count as done, and so are left out of the chart, the delays and the chain.
-- Whether an `on` day lost time on the whole, and which of several overlapping absences is named.
-- All that's printed: the words, days and times, the waits that the list of delays leaves out, which
-  calendar is asked and about what stretch, and the chart.
+- The finish if people could be overbooked, and the totals of hours in the summary and in `--daily`.
+- Whether time that's lost on an `on` day is named. It isn't if the work got as many hours at
+  another time of that day, even when that makes it late.
+- That each line looks for days off in the right person's calendar and dates, and which of several
+  overlapping absences it names.
+- All that's printed: the words, days and times, the waits and names that the list of delays leaves out,
+  and the chart.
 
 On generated projects of up to 12 tasks, which may start at any minute, be replans and have urgent
 tasks, the order, the bookings, the summary, the table, the chart, the delays and every task's chain are
