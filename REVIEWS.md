@@ -68,3 +68,77 @@ and the usual hours.
    `icons`, and a 1h task with `not-before 2027-01-04 16:00`. Both fit. Mark the second urgent, and the
    answer is "found no schedule with time for icons (bob), though one may exist". It doesn't mention
    urgency, and the deadline that README.md suggests doesn't help.
+
+## 2027-01-06, second review, at 6974eca
+
+Two small bugs, one in a printed date and one in reading a length. I found no wrong schedule,
+false cause or panic. The bug above is still there, since the code hasn't changed.
+
+### What I tried
+- What the first review's checker didn't judge. I wrote a model of the rules in NOTES.md, and ran 6,000
+  random projects of up to 400 tasks, on whole hours, with replans and urgent tasks. The program agreed
+  with it on every start and finish (so on room, ties and giving way), the order that was chosen, the
+  overbooked finish, the chart's bars and dates at five widths, and which holiday, leave or special day
+  each line names. `--why` led back with no holes, for up to three tasks in each project.
+- The same projects with no `urgent` line, against a build from before that ticket (de40cb0). Every
+  report was the same. Marking every task urgent added only the `Urgent` line.
+- 30,000 projects of three to six tasks, with one task marked urgent. It never finished later for that.
+- 17 shapes of 10,000 tasks, such as trees, phases, short chains and a person for each task. With
+  `--daily`, they take about as long as in the older build. Sixteen reports took 2.5 s or less.
+- Odd reasons for a leave, names in other scripts, a prerequisite given twice, a misplaced `urgent`,
+  repeated options, and closed input and output.
+
+The seventeenth shape is the bug above, and shows that it needs no appointments or dates. One person has
+5,000 pairs of tasks of 2h to 24h, with the second of each `after FIRST +2d`. That took 26 s and 1.1 GB
+of memory, for a report of 600 MB.
+
+### Bug 1: the overbooked finish is shown on the day before a not-before date
+
+    start 2027-01-04
+    person ann
+    task a
+      who ann
+      effort 24h
+    task b
+      who ann
+      effort 24h
+    milestone launch
+      after a, b
+      not-before 2027-01-08
+
+The summary should say "it would finish Fri 2027-01-08 00:00". The launch can't be before Friday, and
+NOTES.md says that a milestone that's put at midnight by a not-before date is shown at 00:00 on the day
+that begins. With `b` given to a second person, the program does print "Finishes Fri 2027-01-08 00:00."
+
+It printed "If people could be overbooked, it would finish Thu 2027-01-07 24:00." That's the same
+moment, but a reader takes it to mean that more people would bring the launch to Thursday.
+
+### Bug 2: a length with three decimal places is accepted if it ends in 0
+
+    start 2027-01-04
+    person ann
+    task a
+      who ann
+      effort 1.500h
+
+It should be refused at line 5, since NOTES.md says that a length has at most two decimal places. The
+program booked 1h30m, with exit code 0. That only hurts someone who writes fifteen hundred as 1.500.
+
+### For the owner to decide
+README.md or NOTES.md allows each of these. I ran them all with `start 2027-01-04`. The first review's
+four are still open.
+
+1. **Three tasks are enough to miss a deadline that could be met.** bob has `spec` (4h). ann has `build`
+   (16h, after `spec`) and `docs` (8h), both with `deadline 2027-01-06`. She's left idle on Monday
+   morning, and `docs` is "MISSED by 13h", with exit code 1. Doing `docs` first meets both deadlines and
+   finishes a day sooner, as marking it `urgent` shows. The report doesn't say that a better schedule
+   may exist.
+2. **Afternoon hours on a 12-hour clock book people at night.** `works mon-fri 9:00-12:00 1:00-5:00` is
+   accepted though its shifts are out of order, and work is booked from 01:00 to 05:00.
+3. **A two-hour leave takes the whole day.** `off 2027-01-04 2pm-4pm` takes the hours as the reason, so a
+   4h task that's due that day is late. `off 2027-01-04 14:00-16:00` is refused.
+4. **A milestone meets a deadline that's the day before its not-before date.** With
+   `not-before 2027-01-07` and `deadline 2027-01-06`, its row is
+   `Thu 2027-01-07 00:00  Wed 2027-01-06 24:00 met`, and the exit code is 0.
+5. **Work that's done on the day of its deadline can be called late.** In a replan, `done 2027-01-05`
+   with `deadline 2027-01-05 17:00` is "MISSED by 7h", with exit code 1, though ann stops at 17:00.
