@@ -652,6 +652,23 @@ test "an urgent task waits for begun work only if that can't be split" with scen
   })
 }
 
+test "afternoon hours on a 12-hour clock are refused, on a works or an on line" with scenarios {
+  with_tool(() => {
+    top = "start 2027-01-04\nperson ann\nworks mon-fri"
+    task = "task report\nwho ann\neffort 8h\n"
+    reminder = "shifts go earliest first, but 1:00-5:00 follows 9:00-12:00. "
+      + "The clock has 24 hours, so 1 pm is 13:00"
+    expect run_command("", input: "{top} 9:00-12:00 1:00-5:00\n{task}")
+      == refusal("line 3: {reminder}")
+    expect run_command(
+      "",
+      input: "{top} 1:00-5:00 9:00-12:00\non 2027-01-05 9:00-12:00 1:00-5:00\n{task}",
+    ) == refusal("line 4: {reminder}")
+    expect run_command("--daily", input: "{top} 1:00-5:00 9:00-12:00\n{task}").stdout
+      .starts_with("ann\n  Mon 2027-01-04  7h of 7h  01:00-05:00 report, 09:00-12:00 report\n")
+  })
+}
+
 test "a reader that goes away ends the tool with 141" with scenarios {
   with_tool(() => {
     process = start_command("relaunch.plan")
