@@ -73,3 +73,25 @@ test "shifts are sorted, and can't overlap or run past midnight" {
 
   expect works.hours([each("22:00-6:00", "9:00-9:00", "9:00", "8h")]) fails Mistake { .. }
 }
+
+type Hour = Int where 0 <= it <= 24
+
+// The hours are drawn apart and in order, and then any of them may change places.
+test "shifts are accepted just when they're listed in order, and are read as listed" (
+  hours: [Hour; 6],
+  swaps: List<(u8, u8)>,
+) {
+  edges = hours.sorted().map(hour => hour * 60)
+  var shifts = [0, 2, 4]
+    .filter(at => edges[at] < edges[at + 1])
+    .map(at => Shift { from: edges[at], to: edges[at + 1] })
+  if shifts.is_empty() { return }
+  for (a, b) in swaps { shifts.swap(Int(a) % shifts.size, Int(b) % shifts.size) }
+  words = shifts.map(shift => "{shift.from / 60}:00-{shift.to / 60}:00")
+  stated = line(each("works", "on"))
+  if shifts.map(shift => shift.from).is_sorted() {
+    expect stated.hours(words) == shifts
+  } else {
+    expect stated.hours(words) fails Mistake { line_number: some(1), .. }
+  }
+}
