@@ -86,6 +86,10 @@ finishes during the next person's leave, it's still marked `#`, but they'd be ba
 A name is one word, and may be used before it's defined. `start`, `not-before` and `deadline` may have
 a time of day. Without one, a deadline is the end of its day. Indentation is optional.
 
+The clock has 24 hours. The shifts on a `works` or an `on` line have to be listed earliest first, so
+`9:00-12:00 1:00-5:00` is bad input. Nothing else is guessed: `1:00-5:00 9:00-12:00` is accepted, and
+like `1:00-5:00` alone, it books work from one in the morning.
+
 A person does one task at a time, and a task can start in the minute that its prerequisite finishes.
 A task that isn't interruptible still pauses for nights and days off, but never for other work.
 Leveling uses rules of thumb, so a schedule with an earlier finish or fewer missed deadlines may exist.

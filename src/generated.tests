@@ -24,7 +24,7 @@ pub table Week | line: Str {
   lunch_break  | "works mon-fri 9:00-12:00 13:00-17:00"
   part_time    | "works tue-thu 8:00-14:00"
   nights       | "works sat-mon 0:00-3:00 22:00-24:00"
-  odd_minutes  | "works sun-wed 13:20-17:31 6:07-9:59 9:59-10:00"
+  odd_minutes  | "works sun-wed 6:07-9:59 9:59-10:00 13:20-17:31"
   unstated     | ""
 }
 

@@ -113,16 +113,24 @@ fn find_weekday(word: Str) -> Int? {
 pub fn Line.hours(self, words: [Text]) -> Hours {
   if words.is_empty() { fail @mistake("'{@keyword}' needs hours such as 9:00-17:00") }
   var shifts = List<Shift>()
-  for word in words {
+  for position, word in words {
     (from, to) = parse_shift(word) else fail @expected("hours such as 9:00-17:00", word)
     if to <= from {
       fail @mistake("{word} has to end after it begins, and by 24:00")
     }
 
+    // Putting 9:00-12:00 1:00-5:00 in order would book people at night.
+    if shifts.last() is some(previous) and from < previous.from {
+      reminder = "The clock has 24 hours, so 1 pm is 13:00"
+      fail @mistake(
+        "shifts go earliest first, but {word} follows {words[position - 1]}. {reminder}"
+      )
+    }
+
     shifts.push(Shift { from, to })
   }
 
-  Hours.of(shifts.sorted_by(shift => shift.from)) else fail @mistake("these hours overlap")
+  Hours.of(shifts) else fail @mistake("these hours overlap")
 }
 
 fn parse_shift(word: Str) -> (clock.MinuteOfDay, clock.MinuteOfDay)? {

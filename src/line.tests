@@ -62,9 +62,9 @@ test "a range of weekdays may wrap around the week" {
   expect works.weekdays(each("mon-", "monday", "mon-tue-wed")) fails Mistake { .. }
 }
 
-test "shifts are sorted, and can't overlap or run past midnight" {
+test "shifts may touch, but can't overlap or run past midnight" {
   works = line("works")
-  expect works.hours(["1:00-2:00", "0:00-1:00"])
+  expect works.hours(["0:00-1:00", "1:00-2:00"])
     == [Shift { from: 0, to: 60 }, Shift { from: 60, to: 120 }]
   expect works.hours(["9:00-13:00", "12:00-17:00"]) fails Mistake {
     message: "these hours overlap",
