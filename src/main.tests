@@ -669,6 +669,18 @@ test "afternoon hours on a 12-hour clock are refused, on a works or an on line" 
   })
 }
 
+test "1.500h is refused, since it may mean fifteen hundred" with scenarios {
+  with_tool(() => {
+    input = """
+      start 2027-01-04;person ann
+      task a;who ann;effort 1.50h
+      task b;who ann;effort 1.500h
+      """.replace(";", "\n")
+    expect run_command("", input)
+      == refusal("line 8: expected a length with at most two decimal places, but found '1.500h'")
+  })
+}
+
 test "a reader that goes away ends the tool with 141" with scenarios {
   with_tool(() => {
     process = start_command("relaunch.plan")
