@@ -100,6 +100,39 @@ test "a date, hours or a length that can't be read is refused, and never skipped
     == "7: expected a length in whole minutes, such as 7.5h or 1h30m, but found '2'"
 }
 
+type Count = Int where 1 <= it <= 9999
+type Places = Int where 1 <= it <= 6
+
+// Each length comes to whole minutes, so there's nothing else to refuse it for.
+test "a length is accepted just when it has at most two decimal places, wherever it's given" (
+  whole: Count,
+  places: Places,
+  is_half: Bool,
+) {
+  zeros = "0".repeat(places)
+  fraction: Text = if is_half { "5{zeros[1..]}" } else { zeros }
+  length: Text = each(
+    "{whole}.{fraction}h",
+    "{whole}.{zeros}m",
+    "{whole}.{fraction}h1.0m",
+    "1.5h{whole}.{zeros}m",
+  )
+  lines: Text = each(
+    "effort {length}",
+    "left {length};effort 1h",
+    "after m +{length};effort 1h",
+    "after m +{whole}.{fraction}d;effort 1h",
+  )
+
+  top = "start 2027-01-04;today 2027-01-05;person ann;milestone m;task a;who ann"
+  text = "{top};{lines}".replace(";", "\n")
+  if places <= 2 {
+    _ = parse(text)
+  } else {
+    expect parse(text) fails Mistake { line_number: some(7), .. }
+  }
+}
+
 test "today comes once, at the top, and isn't before the start" {
   top = "start 2027-01-04 9:00\ntoday 2027-01-04"
   expect parse("{top} 9:00\nmilestone m").today == at("2027-01-04", 9)
