@@ -71,8 +71,8 @@
 - Everyone is on one clock, with no zones or summer time. A night shift is written as two, one on each
   side of midnight.
 - When no order fits, the refusal names the task at which least room first ran out of time.
-- Effort can't be given in days, and is never rounded: it has to come to whole minutes. A length
-  has at most two decimal places.
+- Effort can't be given in days, and is never rounded: it has to come to whole minutes. Any length
+  has at most two decimal places, even if the rest are zeros, so `1.500h` is bad input.
 - The reason for a holiday or a leave is refused if it looks like more dates or hours: if it has two
   numbers with only marks between them (`01/08`, `13:00`), or a number before any word (`1 May`).
   Dates in words, as in `until Friday` or `to 15`, are only a reason.

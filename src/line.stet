@@ -138,7 +138,14 @@ fn parse_shift(word: Str) -> (clock.MinuteOfDay, clock.MinuteOfDay)? {
   (try clock.parse_minute_of_day(from), try clock.parse_minute_of_day(try to))
 }
 
+const digits = ascii_set("0123456789")
+
 pub fn Line.minutes(self, word: Str) -> clock.Minutes {
+  // Zeros count too, since 1.500h may mean fifteen hundred.
+  if word.split('.').list()[1..].any(fraction => fraction.bytes.skip(0, digits) > 2) {
+    fail @expected("a length with at most two decimal places", word)
+  }
+
   clock.parse_minutes(word)
     else fail @expected("a length in whole minutes, such as 7.5h or 1h30m", word)
 }
