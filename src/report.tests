@@ -43,6 +43,28 @@ test "a milestone isn't shown on the day before its not-before date" {
   expect why(leveled.schedule, 0).starts_with("Why go finishes Mon 2027-01-11 00:00,")
 }
 
+type Days = Int where 1 <= it <= 3
+type Date = Int where 4 <= it <= 9
+
+// This knows nothing of how a midnight is shown. It hires a second person, and looks.
+test "the overbooked finish reads as the finish would with a person for each task" (
+  days: Days,
+  date: Date,
+) {
+  hours = each("9:00-17:00", "16:00-24:00")
+  lag = each("0h", "7h", "1d")
+  lines = """
+    works mon-sun {hours};person twin;works mon-sun {hours}
+    task a;who ann;effort {8 * days}h
+    milestone go;not-before 2027-01-0{date}
+    milestone launch;after a +{lag}, b +{lag}, go +{lag}
+    task b;effort {8 * days}h
+    """
+  alone = summary(leveling.level(project_of("{lines};who ann")))
+  helped = summary(leveling.level(project_of("{lines};who twin")))
+  expect alone == helped or alone.ends_with(helped.replace("Finishes", "it would finish"))
+}
+
 // Returns the cells of a table's row that aren't empty.
 fn cells(row: Str) -> List<Text> {
   row.split_text("  ").map(cell => copy cell.trim()).filter(cell => not cell.is_empty())
@@ -68,9 +90,8 @@ test "the summary, the table and the chain behind the finish agree with a plain 
   }
 
   if expected.draft_finish < expected.finish() {
-    lines.push(
-      "If people could be overbooked, it would finish {closing(plan, expected.draft_finish)}."
-    )
+    finish = finish_text(plan, model.draft(plan).last_date(plan), expected.draft_finish)
+    lines.push("If people could be overbooked, it would finish {finish}.")
   }
 
   urgent = plan.remaining().filter(task => plan.is_marked_urgent(task)).map(task => "t{task}")
