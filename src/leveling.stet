@@ -5,7 +5,7 @@ part proofs/leveling
 import graph
 import ./agenda { Span }
 import ./calendar { minutes_in_order }
-import ./clock { Time }
+import ./clock { Day, Time }
 import ./precedence { Precedence }
 import ./project { OutOfTime, Project }
 import ./schedule { Schedule }
@@ -24,6 +24,7 @@ pub data Leveled {
   schedule: Schedule,
   rule: Rule,
   draft_finish: Time,  // The finish if people could do any number of things at once.
+  draft_finish_day: Day,
 } where every placement in schedule.placements { placement is not none }
 
 // Every rule ran out of time, the first of them at this task. Another order might not.
@@ -50,7 +51,9 @@ pub fn level(project: Project) -> Leveled {
   claim if fails OutOfTime(_) { is_impossible(project) }
 
   order = project.dependency_order()
-  draft_finish = draft_finish_of(project, order)
+  draft = draft_finishes(project, order)
+  draft_finish = draft.max() else project.start
+  draft_finish_day = project.finish_days(draft).max() else clock.day_of(project.start)
   is_urgent = project.urgency()
   var best: Leveled? = none, first_failure: NoneFound? = none
   for rule in Rule.all {
@@ -65,7 +68,7 @@ pub fn level(project: Project) -> Leveled {
     if best is some(so_far) and harm(so_far.schedule) <= harm(schedule) { continue }
 
     // allow(slow-guard): one look at each task is little beside placing them all.
-    best = Leveled { schedule, rule, draft_finish }
+    best = Leveled { schedule, rule, draft_finish, draft_finish_day }
   }
 
   leveled = best else fail (first_failure else panic("each rule gives a schedule or a failure"))
@@ -83,7 +86,7 @@ fn harm(schedule: Schedule) -> (Int, Int, Int) {
   (lateness.size, lateness.sum(minutes => Int(minutes)), schedule.finish())
 }
 
-fn draft_finish_of(project: Project, order: [Size]) -> Time {
+fn draft_finishes(project: Project, order: [Size]) -> List<Time> {
   claim if fails { is_impossible(project) }
 
   var finishes = List<Time>.filled(project.tasks.size, project.start)
@@ -117,7 +120,7 @@ fn draft_finish_of(project: Project, order: [Size]) -> Time {
     finishes[task] = (calendar.time_of(last_minute) else fail OutOfTime { task }) + 1
   }
 
-  finishes.max() else project.start
+  finishes
 }
 
 // Returns the latest that each task could finish, if nobody were busy, for every deadline to be met

@@ -39,9 +39,8 @@ fn summary(leveled: Leveled) -> Text {
 
   text.add("Finishes {clock.time_text(schedule.finish_day(), schedule.finish())}.\n")
   if leveled.draft_finish < schedule.finish() {
-    text.add(
-      "If people could be overbooked, it would finish {clock.end_text(leveled.draft_finish)}.\n"
-    )
+    finish = clock.time_text(leveled.draft_finish_day, leveled.draft_finish)
+    text.add("If people could be overbooked, it would finish {finish}.\n")
   }
 
   urgent = schedule.remaining_marked_urgent()

@@ -426,21 +426,8 @@ pub fn Schedule.finish(self) -> Time {
   @placement(@last_task()).finish
 }
 
-// Returns the day on which each task finishes. Midnight closes the day before, unless that would
-// put a milestone on an earlier day than something that it waits for.
 pub fn Schedule.finish_days(self) -> List<Day> {
-  var days = List<Day>.filled(@placements.size, 0)
-  for task in @tasks_by_turn() {
-    stated = @project.tasks[task]
-    var earliest = max(@project.start, stated.not_before else 0)
-    for before in stated.prerequisites {
-      earliest = max(earliest, clock.start_of(days[before.task]) + before.lag)
-    }
-
-    days[task] = max(clock.closing_day(@placement(task).finish), clock.day_of(earliest))
-  }
-
-  days
+  @project.finish_days(@tasks().map(task => @placement(task).finish))
 }
 
 pub fn Schedule.finish_day(self) -> Day {
