@@ -734,6 +734,56 @@ test "the overbooked finish isn't shown on the day before a not-before date" wit
   })
 }
 
+test "moved hours are named on the day that work ends, but not on an earlier one" with scenarios {
+  with_tool(() => {
+    input = """
+      start 2027-01-04
+      person ann;on 2027-01-05 13:00-21:00
+      person bob;on 2027-01-05 13:00-21:00
+      person cy;off 2027-01-05 course;on 2027-01-05 13:00-21:00
+      task report;who ann;effort 16h;deadline 2027-01-05 17:00
+      task slides;who bob;effort 24h
+      task notes;who cy;effort 16h
+      """.replace(";", "\n")
+    stdout = """
+      Finishes Wed 2027-01-06 17:00.
+      Misses 1 deadline: report.
+
+                   |2027-01-04
+                   Mo Tu We
+      report  ann  ====== LATE
+      notes   cy   ======
+      slides  bob  #########
+
+              ann  @@@@@@___
+              bob  @@@@@@@@@
+              cy   @@@@@@___
+
+      Tasks   # work that fixes the finish  = other work  . held up  - day off  * milestone
+      People  @ fully booked  o partly booked  _ free  - day off
+
+      Task    Who  Effort  Start                 Finish                Deadline
+      report  ann     16h  Mon 2027-01-04 09:00  Tue 2027-01-05 21:00  Tue 2027-01-05 17:00 MISSED by 4h
+      notes   cy      16h  Mon 2027-01-04 09:00  Tue 2027-01-05 21:00
+      slides  bob     24h  Mon 2027-01-04 09:00  Wed 2027-01-06 17:00
+
+      Delays
+        report (ann)
+          Mon 2027-01-04 09:00 to Tue 2027-01-05 21:00  gets 16h of work; stretched by ann's calendar: special hours 2027-01-05
+        notes (cy)
+          Mon 2027-01-04 09:00 to Tue 2027-01-05 21:00  gets 16h of work; stretched by cy's calendar: course 2027-01-05
+
+      What fixes the finish date, latest first
+        slides (bob)
+          Mon 2027-01-04 09:00 to Wed 2027-01-06 17:00  gets 24h of work
+          Mon 2027-01-04 00:00 to Mon 2027-01-04 09:00  waits for bob's calendar: outside working hours
+          goes back to the start of the project
+
+      """
+    expect run_command("", input) == CommandResult { exit_code: 1, stdout }
+  })
+}
+
 test "a reader that goes away ends the tool with 141" with scenarios {
   with_tool(() => {
     process = start_command("relaunch.plan")
