@@ -242,6 +242,11 @@ pub spec fn Stated.takes_time(self, loss: Loss, from: Time, to: Time) -> Bool {
   any at in from..to { @is_lost(at) and @explains(loss, at / 1440) }
 }
 
+// Whether the person works for less of this time than their usual week has.
+pub spec fn Stated.is_behind(self, from: Time, to: Time) -> Bool {
+  @minutes_before(to) - @minutes_before(from) < usual_count(@week, to) - usual_count(@week, from)
+}
+
 // Returns what takes usual working time away between two times. A holiday on a free day takes none.
 pub fn Calendar.losses(self, from: Time, to: Time) -> List<Loss> {
   require from <= to
@@ -253,6 +258,9 @@ pub fn Calendar.losses(self, from: Time, to: Time) -> List<Loss> {
       any loss in result { @stated.explains(loss, at / 1440) }
     }
   }
+
+  // If nothing is named, the usual hours would have been no further on when the last minute began.
+  claim if result.size == 0 and from < to { not @stated.is_behind(from, to - 1) }
 
   var losses = List<Loss>()
   for position in @period_at(from)..@period_at(to) + 1 {

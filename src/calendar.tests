@@ -101,3 +101,31 @@ test "special hours are blamed only if there'd be more time without them" (
     expect without.worked_between(from, to) > calendar.worked_between(from, to)
   }
 }
+
+type Start = Int where 0 <= it <= 16
+type Length = Int where 1 <= it <= 8
+
+fn one_shift(shift: (Start, Length)) -> Hours {
+  [Shift { from: shift.0 * 60, to: (shift.0 + shift.1) * 60 }]
+}
+
+// This does the same work in the usual week, and looks at when it ends.
+test "work that ends later than it would in the usual week has a cause named" (
+  usual_shift: (Start, Length),
+  special_shifts: [(Start, Length); 2],
+  leaves: List<(Offset, Offset)>,
+) {
+  base = day("2027-01-06")
+  week: Week = List.filled(7, one_shift(usual_shift))
+  special_days = Map<Day, Hours>.of([0, 1], n => (base + n, one_shift(special_shifts[n])))
+  calendar = Calendar.new(week, absences_from(base, leaves), special_days)
+  usual = Calendar.new(week, [], Map())
+  for from in clock.start_of(base)..clock.start_of(base + 2) by 180 {
+    for effort in 60..=1440 by 60 {
+      last = calendar.time_of(calendar.worked_before(from) + effort - 1) else panic("there's time")
+      if usual.worked_between(from, last) >= effort {
+        expect not calendar.losses(from, last + 1).is_empty()
+      }
+    }
+  }
+}

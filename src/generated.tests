@@ -52,6 +52,9 @@ pub data Draft {
   progress: Progress?,  // It counts only if the task was allowed to start by today.
 }
 
+// Whose it is and when, and the start and the length of its one shift.
+pub type SpecialDay = (Person, Date, (Hour, Minute), (EffortHours, Minute))
+
 pub data Plan {
   first: Draft,
   others: List<Draft>,
@@ -63,8 +66,8 @@ pub data Plan {
   weeks: [Week; 3],
   holiday: Date,
   leaves: [(Person, Date, Date); 2],
-  special_day: (Person, Date, (Hour, Minute), (EffortHours, Minute)),
-  urgent: [u8?; 3]?,  // Picks the tasks that have an `urgent` line.
+  special_days: List<SpecialDay>,  // Only the first counts for each person and date.
+  urgent: [u8?; 3]?,               // Picks the tasks that have an `urgent` line.
 }
 
 pub data Work { person: Person, effort: Int, is_interruptible: Bool }
@@ -186,8 +189,8 @@ pub fn Plan.absences(self, person: Person) -> List<Away> {
 }
 
 pub fn Plan.special_shift(self, person: Person, date: Int) -> (Int, Int)? {
-  (who, day, (hour, minute), (hours, minutes)) = @special_day
-  if who != person or day != date { return none }
+  (_, _, (hour, minute), (hours, minutes)) =
+    try @special_days.first_where(special => special.0 == person and special.1 == date)
   from = @minutes(hour, minute)
   (from, min(from + 60 + @minutes(hours, minutes), 1440))
 }
@@ -238,8 +241,9 @@ pub fn Plan.text(self) -> Text {
   if @today() is some(today) { text.add("today {@time_text(today)}\n") }
   for person in Person.all {
     text.add("person {person.name}\n{@weeks[Int(person)].line}\n")
-    if @special_shift(person, @special_day.1) is some((from, to)) {
-      text.add("on {@date(@special_day.1)} {time_of_day(from)}-{time_of_day(to)}\n")
+    for date in -1..10 {
+      (from, to) = @special_shift(person, date) else continue
+      text.add("on {@date(date)} {time_of_day(from)}-{time_of_day(to)}\n")
     }
 
     for away in @absences(person)[1..] {

@@ -166,7 +166,10 @@ test "a project is impossible just when overbooking wouldn't finish it" (
 
   last_date = ((finishes.max() else return) - 1) / 1440
   var gone = last_date + 1 + to_spare
-  if plan.special_day.0 == leaver { gone = max(gone, plan.special_day.1 + 1) }
+  for (who, date, _, _) in plan.special_days {
+    if who == leaver { gone = max(gone, date + 1) }
+  }
+
   head = "person {leaver.name}\n"
   project =
     project_file.parse(plan.text().replace(head, "{head}off {plan.date(gone)}..9999-12-31\n"))

@@ -110,15 +110,19 @@ fn person_lines(plan: Plan, model: Model, task: Int, person: Person) -> List<Lin
   all
 }
 
-// Names what's to blame for each day on which the person works less of this time than usual.
+// Names what's to blame for each day on which the person works less of this time than usual, and
+// for the day of its last working minute, if the usual hours would have given as many sooner.
 fn losses(plan: Plan, person: Person, from: Int, to: Int) -> List<Text> {
+  last = plan.working_minutes(person, from, to).last()
   var names = List<Text>()
   for date in from / 1440..=to / 1440 {
     (begins, ends) = (from - date * 1440, to - date * 1440)
-    if overlap(plan.shifts(person, date), begins, ends)
-        >= overlap(plan.usual_shifts(person, date), begins, ends) {
-      continue
-    }
+    worked = overlap(plan.shifts(person, date), begins, ends)
+    usual = plan.usual_shifts(person, date)
+    is_put_off = last is some(minute)
+      and minute / 1440 == date
+      and overlap(usual, begins, minute % 1440) >= worked
+    if worked >= overlap(usual, begins, ends) and not is_put_off { continue }
 
     covering = plan.absences(person).filter(away => away.first <= date <= away.last)
     away = covering.min_by(away => away.first) else {
