@@ -50,8 +50,9 @@
   work. Where absences overlap, a day is put down to the one that began first, and in a tie to a
   holiday, and then to the one that's listed first.
 - Usual time that's lost on an `on` day within a holiday or a leave is put down to that absence, with
-  its whole range of dates, and once in a line. Any other `on` day is "special hours". Nothing is named
-  for a day on which the wait or the work had as much working time as usual, even at other hours.
+  its whole range of dates, and once in a line. Any other `on` day is "special hours".
+- An `on` day that gives a line as much working time as usual is named only if the line has its last
+  working minute on it, and the usual hours would have given it as many minutes that day, sooner.
 - If several prerequisites let go in the same minute, the one that's listed first is named.
 - The chain traces every wait. If a prerequisite finishes during the next person's leave, both waits
   are named, and the chain goes on through that prerequisite and marks it `#`.

@@ -228,6 +228,8 @@ Proved, of the delays and the chain, from today or else the start of the project
 - A holiday, a leave or a special day is named only if it's in the person's calendar, and took some of
   their usual working time. Special hours within a holiday or a leave are never blamed.
 - If usual working time is lost on a day with no `on` line, a holiday or a leave is named for it.
+- If a stretch of work or a wait for a person has none of these named, then by its last minute, it has
+  had at least as much working time as the usual hours would have given it.
 - The chain leads back from a task's finish with no holes. Each link waited for the next, and none is
   done.
 
@@ -252,8 +254,8 @@ Only tested:
   overbooking wouldn't finish is always told so.
 - Which tasks and milestones count as done, and so are left out of the chart, the delays and the chain.
 - The finish if people could be overbooked, and the totals of hours in the summary and in `--daily`.
-- Whether time that's lost on an `on` day is named. It isn't if the work got as many hours at
-  another time of that day, even when that makes it late.
+- Just which `on` days are named. Hours that are only moved are named if they put off the end of a
+  line on that day. On an earlier day of the line, they cost nothing and aren't named.
 - That each line looks for days off in the right person's calendar and dates, and which of several
   overlapping absences it names.
 - All that's printed: the words, days and times, the waits and names that the list of delays leaves out,

@@ -248,6 +248,7 @@ pub spec fn Stated.is_behind(self, from: Time, to: Time) -> Bool {
 }
 
 // Returns what takes usual working time away between two times. A holiday on a free day takes none.
+// Hours that are only moved take some if they put off the last minute.
 pub fn Calendar.losses(self, from: Time, to: Time) -> List<Loss> {
   require from <= to
   claim every loss in result { @stated.takes_time(loss, from, to) }
@@ -268,6 +269,10 @@ pub fn Calendar.losses(self, from: Time, to: Time) -> List<Loss> {
       if @stated.is_lost(at) and not @stated.special_days.has(at / 1440) {
         any loss in losses { @stated.explains(loss, at / 1440) }
       }
+    }
+
+    invariant if losses.size == 0 and from < to {
+      not @stated.is_behind(from, max(from, min(to - 1, end_day(@periods, position - 1) * 1440)))
     }
 
     if @loss_in(position, from, to) is some(loss) { losses.push_unique(loss) }
@@ -291,13 +296,12 @@ fn Calendar.loss_in(self, position: Int, from: Time, to: Time) -> Loss? {
     }
   }
 
-  period = @periods[position]
-  loss: Loss = match period.rule {
-    :usual => return none
-    :off(absence) | :special(_, some(absence)) => :absence(absence)
-    :special(_, none) => :special_day(period.first)
+  spec begins = max(from, @periods[position].first * 1440)
+  claim if result is none and begins < to {
+    not @stated.is_behind(begins, min(to - 1, end_day(@periods, position) * 1440))
   }
 
+  period = @periods[position]
   start = max(from, clock.start_of(period.first))
   end = if @periods.get(position + 1) is some(next) {
     min(to, clock.start_of(next.first))
@@ -305,10 +309,29 @@ fn Calendar.loss_in(self, position: Int, from: Time, to: Time) -> Loss? {
     to
   }
 
+  proof period_counts(@stated, period, end_day(@periods, position), start)
+  proof period_counts(@stated, period, end_day(@periods, position), end)
+  proof period_counts(@stated, period, end_day(@periods, position), max(start, end - 1))
+  loss: Loss = match period.rule {
+    :usual => return none
+    :off(absence) | :special(_, some(absence)) => :absence(absence)
+    :special(_, none) => :special_day(period.first)
+  }
+
+  // Hours that are moved later catch up by the end of their day. So on the last day, it also counts
+  // if they were still behind when the last minute began.
+  is_short = period.is_behind(@week, start, end)
+    or (start < end and end == to and period.is_behind(@week, start, end - 1))
+
   prove every at in start..end { is_rule_of(@stated, period.rule, at / 1440) }
   proof lost_minutes(@stated, start, end)
-  is_short = @worked_between(start, end) < usual_before(@week, end) - usual_before(@week, start)
+  proof lost_minutes(@stated, start, max(start, end - 1))
   if is_short { loss } else { none }
+}
+
+// The times have to be in the period, or at its end.
+fn Period.is_behind(self, week: CountedWeek, from: Time, to: Time) -> Bool {
+  @count_to(week, to) - @count_to(week, from) < usual_before(week, to) - usual_before(week, from)
 }
 
 fn Calendar.period_at(self, at: Time) -> Int {
