@@ -1,4 +1,4 @@
-import ./generated { Plan }
+import ./generated { Hour, Plan }
 import ./model
 import ./samples { in_file_order, short }
 import ./wording
@@ -46,6 +46,37 @@ test "the delays and every task's chain read as a plain model says" (plan: Plan)
   schedule = plan.level()
   expected = model.level(plan)
   expect delays(schedule) == wording.delays(plan, expected)
+  for task in plan.remaining() {
+    expect why(schedule, task) == wording.chain(plan, expected, task).0
+  }
+}
+
+type CallCount = Int where 5 <= it <= 9
+
+// Each call is within a short day, so even a small task may last through them all.
+test "an entry stays short, and reads as the model says, however many calls and short days it spans" (
+  drawn: Plan,
+  hours: [Hour; 9],
+  count: CallCount,
+  is_interruptible: Bool,
+) {
+  var plan = drawn.with_calls(hours[..count].map(hour => (hour, 15)))
+  plan.is_in_whole_hours = false
+  plan.first.work = (generated.Person.ann, (12, 0), is_interruptible)
+  for date in 0..count {
+    plan.special_days.push((generated.Person.ann, date, (hours[date], 0), (0, 0)))
+  }
+
+  schedule = plan.level()
+  text = delays(schedule)
+  for entry in text.lines().split_where(line => not line.starts_with("    ")) {
+    // Two lines until it's ready, and a break before each of five gaps, five waits and its work.
+    expect entry.size <= 24
+    expect entry.all(line => line.count(";") <= 6)
+  }
+
+  expected = model.level(plan)
+  expect text == wording.delays(plan, expected)
   for task in plan.remaining() {
     expect why(schedule, task) == wording.chain(plan, expected, task).0
   }

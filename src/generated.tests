@@ -89,6 +89,29 @@ pub fn Plan.today(self) -> Int? { max(@minute_of(try @replanned, 0), @start()) }
 
 pub fn Plan.now(self) -> Int { @today() else @start() }
 
+// Gives ann every task and special day, and a call at a fixed time on each day from the start.
+// Few plans have that many waits or days off by chance.
+pub fn Plan.with_calls(take self, calls: [(Hour, Minute)]) -> Plan {
+  drafts = List.filled_by(calls.size, date => {
+    Draft {
+      work: (Person.ann, (0, 20), false),
+      after: [none, none],
+      not_before: (date, some(calls[date])),
+      deadline: (date, some(calls[date])),
+      progress: none,
+    }
+  })
+
+  @others = drafts + @others
+  if edit @first.work is some(work) { work.0 = :ann }
+  for edit draft in @others {
+    if edit draft.work is some(work) { work.0 = :ann }
+  }
+
+  for edit special in @special_days { special.0 = :ann }
+  self
+}
+
 pub fn Plan.size(self) -> Int { min(@others.size, 11) + 1 }
 
 fn Plan.draft(self, task: Int) -> read Draft {

@@ -14,6 +14,7 @@ type Cause =
   | queue(List<Int>)
   | gap(minutes: Int, next: Int)
   | work(Int)
+  | many_queues(ahead: List<Int>, worked: Int)
 
 type Line { from: Int, to: Int, cause: Cause, losses: List<Text> = [] }
 
@@ -21,7 +22,7 @@ pub fn delays(plan: Plan, model: Model) -> Text {
   var text = ""
   for task in model.by_start() {
     if plan.is_done(task) { continue }
-    shown = lines(plan, model, task).filter(line => {
+    shown = brief_lines(plan, model, task).filter(line => {
       line.cause is not :calendar or line.to - line.from >= 1440 or not line.losses.is_empty()
     })
 
@@ -71,6 +72,25 @@ fn lines(plan: Plan, model: Model, task: Int) -> List<Line> {
   if plan.work(task) is some(work) { all.append(person_lines(plan, model, task, work.person)) }
   for edit line in all { line.from = max(line.from, plan.now()) }
   all.filter(line => line.from < line.to)
+}
+
+fn brief_lines(plan: Plan, model: Model, task: Int) -> List<Line> {
+  all = lines(plan, model, task)
+  queues = all.filter(line => line.cause is :queue(_))
+  if queues.size <= 5 { return all }
+  gap = all.first_where(line => line.cause is :gap(_, _) and line.to <= queues[0].from)
+  (from, to) = (gap?.from else queues[0].from, queues[queues.size - 1].to)
+  var ahead = Set<Int>(), worked = 0
+  for line in all {
+    if line.cause is :queue(tasks) { ahead.extend(tasks) }
+    if line.cause is :work(minutes) and from <= line.from < to { worked += minutes }
+  }
+
+  person = plan.work(task)?.person else panic("only work waits for a person")
+  cause: Cause = :many_queues(ahead.keys().sorted_by(other => model.tasks[other].finish), worked)
+  all.filter(line => line.to <= from)
+    + [Line { from, to, cause, losses: losses(plan, person, from, to) }]
+    + all.filter(line => line.from >= to)
 }
 
 fn use_of(model: Model, task: Int, person: Person, minute: Int) -> Use {
@@ -143,7 +163,7 @@ fn overlap(shifts: [(Int, Int)], from: Int, to: Int) -> Int {
 
 fn Line.text(self, plan: Plan, task: Int, shortens: Bool) -> Text {
   person = who(plan, task)
-  lost = @losses.join("; ")
+  lost = at_most_five(@losses, shortens).join("; ")
   cause: Text = match @cause {
     :prerequisite(before) => "waits for {label(plan, before)} to finish"
     :lag(before, minutes) => "waits out the {elapsed(minutes)} lag after t{before}"
@@ -153,6 +173,15 @@ fn Line.text(self, plan: Plan, task: Int, shortens: Bool) -> Text {
     :queue(ahead) => "waits for {person}, who is busy with {listed(ahead, shortens)}"
     :gap(minutes, next) => "can't be split, and {person} has only {hours(minutes)} before t{next}"
     :work(minutes) => "gets {hours(minutes)} of work"
+    :many_queues(ahead, worked) => {
+      between: Text = if plan.work(task)?.is_interruptible == true {
+        "gets {hours(worked)} of work in between"
+      } else {
+        "can't be split, and no gap is long enough"
+      }
+
+      "waits for {person}, who is busy with {listed(ahead, shortens)}; {between}"
+    }
   }
 
   stretched = if @cause is :calendar or lost.is_empty() {
@@ -164,10 +193,14 @@ fn Line.text(self, plan: Plan, task: Int, shortens: Bool) -> Text {
   "    {opening(plan, @from)} to {closing(plan, @to)}  {cause}{stretched}\n"
 }
 
+fn at_most_five(names: [Text], shortens: Bool) -> List<Text> {
+  if not shortens or names.size <= 5 { return names }
+  [names[0], names[1], names[2], "{names.size - 4} others", names[names.size - 1]]
+}
+
 fn listed(tasks: [Int], shortens: Bool) -> Text {
-  var names = tasks.map(task => "t{task}")
+  var names = at_most_five(tasks.map(task => "t{task}"), shortens)
   last = names.pop() else panic("a queue isn't empty")
-  if shortens and tasks.size > 5 { names = copy names[..3] + ["{tasks.size - 4} others"] }
   if names.is_empty() { last } else { "{names.join(", ")} and {last}" }
 }
 
