@@ -21,6 +21,7 @@
 10. Unless a begun task is interruptible, its person does nothing else first.
 11. An urgent task never waits for its person to work on one that isn't urgent, except as rule 10
     demands. All that an urgent task or milestone depends on, directly or not, is urgent too.
+12. A task's entry in the list of delays stays short, however large the project.
 
 ## Other rules
 - A task has one person. Shared work is written as a task for each, with a milestone after them.
@@ -58,8 +59,8 @@
   are named, and the chain goes on through that prerequisite and marks it `#`.
 - The chain names the tasks that interrupt a link, but doesn't trace them back, since only their
   length moves the finish.
-- The list of delays leaves out usual breaks of less than a day, and shortens a queue of more than
-  five tasks. The chain leaves out no break between its links, and names every interruption.
+- The list of delays leaves out usual breaks of less than a day. The chain leaves out no break between
+  its links, and names every interruption.
 - A finish at midnight is shown as 24:00 on the day before. But a milestone that's put there by a
   not-before date or the project's start, directly or not, is shown at 00:00 on the day that begins.
   So is a task that was done in the very minute that such a date allowed it to start.

@@ -57,6 +57,15 @@ begins and ends like this:
 The chain traces every wait, so speeding up a task that's on it may gain nothing. If a prerequisite
 finishes during the next person's leave, it's still marked `#`, but they'd be back no sooner.
 
+The list of delays is kept short. If a task has more than five "who is busy with" lines, they become
+one, from the first of them, or the too-short gap before it, to the end of the last:
+
+    ... waits for ann, who is busy with call1, call2, call3, 2 others and call6; can't be split, and no gap is long enough
+    ... waits for ann, who is busy with call1, call2, call3, 2 others and call6; gets 35h of work in between
+
+A line with more than five tasks, or more than five holidays, leaves and special days, names the first
+three and the last, and counts the rest. The chain and `--why` are never shortened.
+
 ## The project file
 
     project Garden shed                  # optional

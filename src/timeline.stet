@@ -18,6 +18,7 @@ pub type Activity =
   | busy(List<Size>)  // The person works on these tasks, and finishes them in this order.
   | too_short(gap: Minutes, next: Size)  // The task doesn't fit before `next`, and can't be split.
   | working(Minutes)
+  | busy_off_and_on(List<Size>, worked: Minutes)  // Several waits for the person, and all between.
 
 // Whether the stretches lead from one time to another, each beginning where the one before it ends.
 pub spec fn has_no_holes(stretches: [Stretch], from: Int, to: Int) -> Bool {
@@ -39,14 +40,14 @@ pub spec fn is_true(schedule: Schedule, task: Size, stretch: Stretch) -> Bool {
       and stretch.to == placed.ready.at
     :not_before =>
       schedule.project.tasks[task].not_before == stretch.to and stretch.to == placed.ready.at
-    :off_hours | :busy(_) | :too_short(_, _) | :working(_) => {
+    :off_hours | :busy(_) | :too_short(_, _) | :working(_) | :busy_off_and_on(_, _) => {
       work = schedule.project.tasks[task].work else return false
       stated = schedule.project.people[work.person].calendar.stated
       from = stated.minutes_before(stretch.from)
       to = stated.minutes_before(stretch.to)
       placed.ready.at <= stretch.from
         and is_true_of_minutes(schedule, work, placed, from, to, stretch.activity)
-        and if stretch.activity is :busy(tasks) {
+        and if stretch.activity is :busy(tasks) | :busy_off_and_on(tasks, _) {
           tasks.last() is some(last) and finishes_at(schedule, last, stretch.to)
         }
     }
@@ -102,7 +103,42 @@ pub spec fn is_true_of_minutes(
       and (every piece in placed.pieces { to < piece.from })
       and is_ahead(schedule, work, placed, next)
       and any booking in agenda.bookings { booking.task == next and booking.span.from == to }
+
+    :busy_off_and_on(tasks, worked) => names_all_ahead(schedule, work, placed, from, to, tasks)
+      and tasks.last() is some(last)
+      and end_of(schedule, last) == to
+      and worked == range_list(from, to).count(minute => covers(placed.pieces, minute))
+      and every minute in from..to {
+        if work.is_interruptible {
+          covers(placed.pieces, minute)
+            or was_taken(agenda, schedule.placements, placed.turn, minute, minute + 1)
+        } else {
+          was_taken(agenda, schedule.placements, placed.turn, minute, minute + work.effort)
+        }
+      }
   }
+}
+
+// Whether these are just the tasks that took any of the minutes before this one had its pick.
+pub spec fn names_all_ahead(
+  schedule: Schedule,
+  work: Work,
+  placed: Placement,
+  from: Int,
+  to: Int,
+  tasks: [Size],
+) -> Bool {
+  agenda = schedule.agendas.get(work.person) else return false
+  (every booking in agenda.bookings {
+    if from < booking.span.to
+        and booking.span.from < to
+        and went_before(schedule.placements, booking.task, placed.turn) {
+      from == to or tasks.has(booking.task)
+    }
+  })
+    and every other in tasks {
+      is_ahead(schedule, work, placed, other) and from < end_of(schedule, other) <= to
+    }
 }
 
 // Whether the other task is the same person's, and had its pick of their time first. One that only
@@ -119,7 +155,8 @@ pub spec fn end_of(schedule: Schedule, task: Size) -> Int {
   if schedule.placements.get(task) is some(some(placed)) { end_minute(placed) } else { 0 }
 }
 
-pub fn of_task(schedule: Schedule, task: Size) -> List<Stretch> {
+// If the task waits for its person more than `max_waits` times, those waits become one stretch.
+pub fn of_task(schedule: Schedule, task: Size, max_waits: Int = Int.max_value()) -> List<Stretch> {
   require task < schedule.project.tasks.size and not schedule.is_done(task)
   claim schedule.placements[task] is some(placed)
     and has_no_holes(result, schedule.project.now(), placed.finish)
@@ -127,7 +164,7 @@ pub fn of_task(schedule: Schedule, task: Size) -> List<Stretch> {
 
   var stretches = until_ready(schedule, task)
   if schedule.project.tasks[task].work is some(work) {
-    stretches.append(once_ready(schedule, task, work))
+    stretches.append(once_ready(schedule, task, work, max_waits))
   }
 
   stretches
@@ -160,7 +197,7 @@ fn until_ready(schedule: Schedule, task: Size) -> List<Stretch> {
   stretches
 }
 
-fn once_ready(schedule: Schedule, task: Size, work: Work) -> List<Stretch> {
+fn once_ready(schedule: Schedule, task: Size, work: Work, max_waits: Int) -> List<Stretch> {
   proved require task < schedule.project.tasks.size and schedule.project.tasks[task].work == work
   claim schedule.placements[task] is some(placed)
     and has_no_holes(result, placed.ready.at, placed.finish)
@@ -168,7 +205,8 @@ fn once_ready(schedule: Schedule, task: Size, work: Work) -> List<Stretch> {
 
   calendar = schedule.project.people[work.person].calendar
   placement = schedule.placement(task)
-  all_runs = runs(schedule, task, work)
+  var all_runs = runs(schedule, task, work)
+  if all_runs.count(run => run.activity is :busy(_)) > max_waits { all_runs = join_waits(all_runs) }
   var stretches = List<Stretch>(), now: Time = placement.ready.at
   for position, Run { span, activity } in all_runs {
     invariant has_no_holes(stretches, placement.ready.at, now)
@@ -320,4 +358,23 @@ fn add_busy(edit found: List<Run>, span: Span, task: Size, placement: Placement)
   run.span.to = span.to
   is_last_piece = span.to == placement.pieces[placement.pieces.size - 1].to
   if is_last_piece and edit run.activity is :busy(tasks) { tasks.push(task) }
+}
+
+// Makes one run of all from the first wait for the person, or the gap before it, to the last.
+fn join_waits(all_runs: [Run]) -> List<Run> {
+  (some(first), some(last)) = (
+    all_runs.find_where(run => run.activity is not :working(_)),
+    all_runs.find_last_where(run => run.activity is :busy(_)),
+  ) else panic("there are waits to join")
+
+  var ahead = List<Size>(), worked: Minutes = 0
+  for run in all_runs[first..last + 1] {
+    if run.activity is :busy(tasks) { ahead.extend(tasks) }
+    if run.activity is :working(minutes) { worked += minutes }
+  }
+
+  span = Span { from: all_runs[first].span.from, to: all_runs[last].span.to }
+  copy all_runs[..first]
+    + [Run { span, activity: :busy_off_and_on(ahead, worked) }]
+    + all_runs[last + 1..]
 }
