@@ -275,9 +275,11 @@ pub fn Calendar.losses(self, from: Time, to: Time) -> List<Loss> {
       not @stated.is_behind(from, max(from, min(to - 1, end_day(@periods, position - 1) * 1440)))
     }
 
-    if @loss_in(position, from, to) is some(loss) { losses.push_unique(loss) }
+    if @loss_in(position, from, to) is some(loss) { losses.push(loss) }
   }
 
+  // An absence's periods follow each other, so this leaves it just once.
+  losses.dedup()
   losses
 }
 

@@ -84,7 +84,7 @@ pub fn tasks_in(links: [Link]) -> Set<Size> {
 fn link_of(schedule: Schedule, task: Size) -> Link {
   claim result.task == task and is_whole(schedule, result)
 
-  stretches = timeline.of_task(schedule, task)
+  stretches = timeline.since_last_wait(schedule, task)
   start = schedule.placement(task).start
   for position, stretch in reverse stretches {
     invariant every later in stretches[position..] { not is_handover(later, start) }

@@ -164,10 +164,34 @@ pub fn of_task(schedule: Schedule, task: Size, max_waits: Int = Int.max_value())
 
   var stretches = until_ready(schedule, task)
   if schedule.project.tasks[task].work is some(work) {
-    stretches.append(once_ready(schedule, task, work, max_waits))
+    ready = schedule.placement(task).ready.at
+    stretches.append(once_ready(schedule, task, work, ready, max_waits))
   }
 
   stretches
+}
+
+// If a task waited for its person before its start, returns its timeline from the last minute of
+// that wait, and otherwise all of it. Each link of a chain may have waited for all those before it,
+// so going through every wait would take long.
+pub fn since_last_wait(schedule: Schedule, task: Size) -> List<Stretch> {
+  require task < schedule.project.tasks.size and not schedule.is_done(task)
+  claim schedule.placements[task] is some(placed)
+    and (has_no_holes(result, schedule.project.now(), placed.finish)
+      or (result.size > 0
+        and result[0].activity is :busy(_) | :busy_off_and_on(_, _)
+        and result[0].to <= placed.start
+        and has_no_holes(result, result[0].from, placed.finish)))
+  claim every stretch in result { is_true(schedule, task, stretch) }
+
+  work = schedule.project.tasks[task].work else return of_task(schedule, task)
+  calendar = schedule.project.people[work.person].calendar
+  placement = schedule.placement(task)
+  minute = placement.pieces[0].from - 1
+  if minute < calendar.worked_before(placement.ready.at) { return of_task(schedule, task) }
+  since =
+    calendar.time_of(minute, placement.ready.at) else panic("a placed task is within its calendar")
+  once_ready(schedule, task, work, since, Int.max_value())
 }
 
 fn add_unless_empty(edit stretches: List<Stretch>, from: Time, to: Time, take activity: Activity) {
@@ -197,23 +221,30 @@ fn until_ready(schedule: Schedule, task: Size) -> List<Stretch> {
   stretches
 }
 
-fn once_ready(schedule: Schedule, task: Size, work: Work, max_waits: Int) -> List<Stretch> {
+fn once_ready(
+  schedule: Schedule,
+  task: Size,
+  work: Work,
+  since: Time,
+  max_waits: Int,
+) -> List<Stretch> {
   proved require task < schedule.project.tasks.size and schedule.project.tasks[task].work == work
-  claim schedule.placements[task] is some(placed)
-    and has_no_holes(result, placed.ready.at, placed.finish)
+  proved require schedule.placements[task] is some(placed)
+    and placed.ready.at <= since <= placed.start
+  claim schedule.placements[task] is some(placed) and has_no_holes(result, since, placed.finish)
   claim every stretch in result { is_true(schedule, task, stretch) }
 
   calendar = schedule.project.people[work.person].calendar
   placement = schedule.placement(task)
-  var all_runs = runs(schedule, task, work)
+  var all_runs = runs(schedule, task, work, calendar.worked_before(since))
   if all_runs.count(run => run.activity is :busy(_)) > max_waits { all_runs = join_waits(all_runs) }
-  var stretches = List<Stretch>(), now: Time = placement.ready.at
+  var stretches = List<Stretch>(), now = since
   for position, Run { span, activity } in all_runs {
-    invariant has_no_holes(stretches, placement.ready.at, now)
+    invariant has_no_holes(stretches, since, now)
     invariant placement.ready.at <= now
       and every stretch in stretches { is_true(schedule, task, stretch) }
     invariant if position == 0 {
-      now == placement.ready.at
+      now == since
     } else {
       calendar.stated.is_working(now - 1)
         and calendar.stated.minutes_before(now) == all_runs[position - 1].span.to
@@ -248,12 +279,14 @@ fn once_ready(schedule: Schedule, task: Size, work: Work, max_waits: Int) -> Lis
 // A stretch, in the person's working minutes.
 type Run { span: Span, activity: Activity }
 
-// Says what the person's working time went to, from when the task was ready until it finished.
-fn runs(schedule: Schedule, task: Size, work: Work) -> List<Run> {
+// Says what the person's working time went to, from this minute until the task finished.
+fn runs(schedule: Schedule, task: Size, work: Work, earliest: Int) -> List<Run> {
   proved require task < schedule.project.tasks.size and schedule.project.tasks[task].work == work
+  proved require schedule.placements[task] is some(placed)
+    and first_minute(schedule, work, placed) <= earliest <= placed.pieces[0].from
   claim schedule.placements[task] is some(placed)
     and result.size > 0
-    and runs_lead(result, first_minute(schedule, work, placed), end_minute(placed))
+    and runs_lead(result, earliest, end_minute(placed))
   claim schedule.placements[task] is some(placed) and every run in result {
     is_true_of_minutes(schedule, work, placed, run.span.from, run.span.to, run.activity)
   }
@@ -261,9 +294,7 @@ fn runs(schedule: Schedule, task: Size, work: Work) -> List<Run> {
   placement = schedule.placement(task)
   agenda = schedule.agendas[work.person]
   end = placement.pieces[placement.pieces.size - 1].to
-  var found = List<Run>()
-  var minute = schedule.project.people[work.person].calendar.worked_before(placement.ready.at)
-  spec earliest = minute
+  var found = List<Run>(), minute = earliest
   spec bookings = agenda.bookings
   first = agenda.first_after(minute)
   last = agenda.first_after(end)
