@@ -104,41 +104,58 @@ pub spec fn is_true_of_minutes(
       and is_ahead(schedule, work, placed, next)
       and any booking in agenda.bookings { booking.task == next and booking.span.from == to }
 
-    :busy_off_and_on(tasks, worked) => names_all_ahead(schedule, work, placed, from, to, tasks)
+    :busy_off_and_on(tasks, worked) => sums_up(schedule, work, placed, from, to, tasks, worked)
+      and has_no_room(schedule, work, placed, from, to)
       and tasks.last() is some(last)
       and end_of(schedule, last) == to
-      and worked == range_list(from, to).count(minute => covers(placed.pieces, minute))
-      and every minute in from..to {
-        if work.is_interruptible {
-          covers(placed.pieces, minute)
-            or was_taken(agenda, schedule.placements, placed.turn, minute, minute + 1)
-        } else {
-          was_taken(agenda, schedule.placements, placed.turn, minute, minute + work.effort)
-        }
-      }
   }
 }
 
-// Whether these are just the tasks that took any of the minutes before this one had its pick.
-pub spec fn names_all_ahead(
+// Whether just these tasks took any of the minutes before the task had its pick, and it got this
+// many of them itself.
+pub spec fn sums_up(
   schedule: Schedule,
   work: Work,
   placed: Placement,
   from: Int,
   to: Int,
   tasks: [Size],
+  worked: Int,
 ) -> Bool {
+  opaque
   agenda = schedule.agendas.get(work.person) else return false
-  (every booking in agenda.bookings {
-    if from < booking.span.to
-        and booking.span.from < to
-        and went_before(schedule.placements, booking.task, placed.turn) {
-      from == to or tasks.has(booking.task)
+  (every minute in from..to {
+    if was_taken(agenda, schedule.placements, placed.turn, minute, minute + 1) {
+      any booking in agenda.bookings {
+        tasks.has(booking.task) and booking.span.from <= minute < booking.span.to
+      }
     }
   })
-    and every other in tasks {
+    and (every other in tasks {
       is_ahead(schedule, work, placed, other) and from < end_of(schedule, other) <= to
+    })
+    and worked == range_list(from, to).count(minute => covers(placed.pieces, minute))
+}
+
+// Whether a task that can be split got each of the minutes that was free at its turn, and one that
+// can't would have fit at none of them.
+pub spec fn has_no_room(
+  schedule: Schedule,
+  work: Work,
+  placed: Placement,
+  from: Int,
+  to: Int,
+) -> Bool {
+  opaque
+  agenda = schedule.agendas.get(work.person) else return false
+  every minute in from..to {
+    if work.is_interruptible {
+      covers(placed.pieces, minute)
+        or was_taken(agenda, schedule.placements, placed.turn, minute, minute + 1)
+    } else {
+      was_taken(agenda, schedule.placements, placed.turn, minute, minute + work.effort)
     }
+  }
 }
 
 // Whether the other task is the same person's, and had its pick of their time first. One that only
@@ -156,7 +173,7 @@ pub spec fn end_of(schedule: Schedule, task: Size) -> Int {
 }
 
 // If the task waits for its person more than `max_waits` times, those waits become one stretch.
-pub fn of_task(schedule: Schedule, task: Size, max_waits: Int = Int.max_value()) -> List<Stretch> {
+pub fn of_task(schedule: Schedule, task: Size, max_waits: Size? = none) -> List<Stretch> {
   require task < schedule.project.tasks.size and not schedule.is_done(task)
   claim schedule.placements[task] is some(placed)
     and has_no_holes(result, schedule.project.now(), placed.finish)
@@ -179,7 +196,7 @@ pub fn since_last_wait(schedule: Schedule, task: Size) -> List<Stretch> {
   claim schedule.placements[task] is some(placed)
     and (has_no_holes(result, schedule.project.now(), placed.finish)
       or (result.size > 0
-        and result[0].activity is :busy(_) | :busy_off_and_on(_, _)
+        and result[0].activity is :busy(_)
         and result[0].to <= placed.start
         and has_no_holes(result, result[0].from, placed.finish)))
   claim every stretch in result { is_true(schedule, task, stretch) }
@@ -191,7 +208,10 @@ pub fn since_last_wait(schedule: Schedule, task: Size) -> List<Stretch> {
   if minute < calendar.worked_before(placement.ready.at) { return of_task(schedule, task) }
   since =
     calendar.time_of(minute, placement.ready.at) else panic("a placed task is within its calendar")
-  once_ready(schedule, task, work, since, Int.max_value())
+  proof minutes_in_order(calendar.stated, placement.start, since)
+  stretches = once_ready(schedule, task, work, since, none)
+  proof waits_before_start(schedule, task, work, placement, stretches[0])
+  stretches
 }
 
 fn add_unless_empty(edit stretches: List<Stretch>, from: Time, to: Time, take activity: Activity) {
@@ -226,23 +246,31 @@ fn once_ready(
   task: Size,
   work: Work,
   since: Time,
-  max_waits: Int,
+  max_waits: Size?,
 ) -> List<Stretch> {
   proved require task < schedule.project.tasks.size and schedule.project.tasks[task].work == work
   proved require schedule.placements[task] is some(placed)
     and placed.ready.at <= since <= placed.start
   claim schedule.placements[task] is some(placed) and has_no_holes(result, since, placed.finish)
   claim every stretch in result { is_true(schedule, task, stretch) }
+  claim if max_waits is none {
+    every stretch in result { stretch.activity is not :busy_off_and_on(_, _) }
+  }
 
   calendar = schedule.project.people[work.person].calendar
   placement = schedule.placement(task)
-  var all_runs = runs(schedule, task, work, calendar.worked_before(since))
-  if all_runs.count(run => run.activity is :busy(_)) > max_waits { all_runs = join_waits(all_runs) }
+  proof minutes_in_order(calendar.stated, placement.ready.at, since)
+  proof minutes_in_order(calendar.stated, since, placement.start)
+  all_runs = brief_runs(schedule, task, work, calendar.worked_before(since), max_waits)
   var stretches = List<Stretch>(), now = since
   for position, Run { span, activity } in all_runs {
     invariant has_no_holes(stretches, since, now)
     invariant placement.ready.at <= now
       and every stretch in stretches { is_true(schedule, task, stretch) }
+    invariant if max_waits is none {
+      every stretch in stretches { stretch.activity is not :busy_off_and_on(_, _) }
+    }
+
     invariant if position == 0 {
       now == since
     } else {
@@ -259,10 +287,10 @@ fn once_ready(
     add_unless_empty(edit stretches, now, from, :off_hours)
     now = last + 1
     prove is_true_of_minutes(schedule, work, placement, span.from, span.to, activity)
-    prove if activity is :busy(tasks) {
+    prove if activity is :busy(tasks) | :busy_off_and_on(tasks, _) {
       tasks.last() is some(ahead) and finishes_at(schedule, ahead, now)
     } by {
-      if activity is :busy(tasks)
+      if activity is :busy(tasks) | :busy_off_and_on(tasks, _)
           and tasks.last() is some(ahead)
           and schedule.placements[ahead] is some(other) {
         same_end(calendar.stated, now, other.finish)
@@ -290,6 +318,8 @@ fn runs(schedule: Schedule, task: Size, work: Work, earliest: Int) -> List<Run> 
   claim schedule.placements[task] is some(placed) and every run in result {
     is_true_of_minutes(schedule, work, placed, run.span.from, run.span.to, run.activity)
   }
+
+  claim every run in result { run.activity is not :busy_off_and_on(_, _) }
 
   placement = schedule.placement(task)
   agenda = schedule.agendas[work.person]
@@ -391,21 +421,77 @@ fn add_busy(edit found: List<Run>, span: Span, task: Size, placement: Placement)
   if is_last_piece and edit run.activity is :busy(tasks) { tasks.push(task) }
 }
 
-// Makes one run of all from the first wait for the person, or the gap before it, to the last.
-fn join_waits(all_runs: [Run]) -> List<Run> {
-  (some(first), some(last)) = (
-    all_runs.find_where(run => run.activity is not :working(_)),
-    all_runs.find_last_where(run => run.activity is :busy(_)),
-  ) else panic("there are waits to join")
-
-  var ahead = List<Size>(), worked: Minutes = 0
-  for run in all_runs[first..last + 1] {
-    if run.activity is :busy(tasks) { ahead.extend(tasks) }
-    if run.activity is :working(minutes) { worked += minutes }
+// If there are more than `max_waits` waits for the person, makes one run of all from the first, or
+// the gap before it, to the last.
+fn brief_runs(
+  schedule: Schedule,
+  task: Size,
+  work: Work,
+  earliest: Int,
+  max_waits: Size?,
+) -> List<Run> {
+  proved require task < schedule.project.tasks.size and schedule.project.tasks[task].work == work
+  proved require schedule.placements[task] is some(placed)
+    and first_minute(schedule, work, placed) <= earliest <= placed.pieces[0].from
+  claim schedule.placements[task] is some(placed)
+    and result.size > 0
+    and runs_lead(result, earliest, end_minute(placed))
+  claim schedule.placements[task] is some(placed) and every run in result {
+    is_true_of_minutes(schedule, work, placed, run.span.from, run.span.to, run.activity)
   }
 
-  span = Span { from: all_runs[first].span.from, to: all_runs[last].span.to }
-  copy all_runs[..first]
-    + [Run { span, activity: :busy_off_and_on(ahead, worked) }]
-    + all_runs[last + 1..]
+  claim if max_waits is none {
+    every run in result { run.activity is not :busy_off_and_on(_, _) }
+  }
+
+  found = runs(schedule, task, work, earliest)
+  limit = max_waits else return found
+  if found.count(run => run.activity is :busy(_)) <= limit { return found }
+  (some(first), some(last)) = (
+    found.find_where(run => run.activity is not :working(_)),
+    found.find_last_where(run => run.activity is :busy(_)),
+  ) else panic("there are waits to join")
+
+  spec placement = schedule.placement(task)
+  from = found[first].span.from
+  var ahead = List<Size>(), worked: Minutes = 0
+  for position in first..last + 1 {
+    invariant sums_up(
+      schedule,
+      work,
+      placement,
+      from,
+      if position == first { from } else { found[position - 1].span.to },
+      ahead,
+      worked,
+    )
+    invariant if position > first {
+      from < found[position - 1].span.to
+        and if found[position - 1].activity is :busy(tasks) { ahead.last() == tasks.last() }
+    }
+
+    spec (named, before) = (ahead, worked)
+    if found[position].activity is :busy(tasks) { ahead.extend(tasks) }
+    if found[position].activity is :working(minutes) { worked += minutes }
+    proof sum_grows(
+      schedule,
+      task,
+      work,
+      placement,
+      from,
+      found[position],
+      named,
+      before,
+      ahead,
+      worked,
+    )
+  }
+
+  span = Span { from, to: found[last].span.to }
+  proof runs_in_order(found, 0, first)
+  proof runs_in_order(found, last, found.size - 1)
+  proof no_room_before(schedule, task, work, placement, from, found[last])
+  joined = Run { span, activity: :busy_off_and_on(ahead, worked) }
+  prove is_true_of_minutes(schedule, work, placement, span.from, span.to, joined.activity)
+  copy found[..first] + [joined] + found[last + 1..]
 }

@@ -56,7 +56,7 @@ pub proof fn never_waits_for_ordinary_work(
 ) {
   require goes_first(schedule, is_urgent) and is_urgent.get(task) == true
   require timeline.is_true(schedule, task, stretch)
-  claim if stretch.activity is :busy(ahead) {
+  claim if stretch.activity is :busy(ahead) | :busy_off_and_on(ahead, _) {
     every other in ahead { not can_wait(schedule, is_urgent, other) }
   }
 
