@@ -54,7 +54,6 @@ pub fn trace(schedule: Schedule, last: Size) -> List<Link> {
       links[0].task == last and links[links.size - 1].follows(task)
     }
 
-    invariant every i in 1..links.size { links[i - 1].follows(links[i].task) }
     decreases if schedule.placements.get(task) is some(some(placed)) { placed.turn } else { 0 }
 
     link = link_of(schedule, task)

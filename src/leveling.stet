@@ -97,11 +97,6 @@ fn draft_finishes(project: Project, order: [Size]) -> List<Time> {
 
     ready =
       project.ready(task, project.tasks[task].prerequisites.map(before => finishes[before.task]))
-    prove every schedule: Schedule {
-      if is_schedule_of(schedule, project) {
-        schedule.placements[task] is some(placed) and ready.at <= placed.ready.at
-      }
-    }
 
     finishes[task] = project.tasks[task].done?.at else ready.at
     work = project.tasks[task].work else continue

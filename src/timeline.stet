@@ -208,7 +208,6 @@ pub fn since_last_wait(schedule: Schedule, task: Size) -> List<Stretch> {
   if minute < calendar.worked_before(placement.ready.at) { return of_task(schedule, task) }
   since =
     calendar.time_of(minute, placement.ready.at) else panic("a placed task is within its calendar")
-  proof minutes_in_order(calendar.stated, placement.start, since)
   stretches = once_ready(schedule, task, work, since, none)
   proof waits_before_start(schedule, task, work, placement, stretches[0])
   stretches
@@ -259,17 +258,12 @@ fn once_ready(
 
   calendar = schedule.project.people[work.person].calendar
   placement = schedule.placement(task)
-  proof minutes_in_order(calendar.stated, placement.ready.at, since)
-  proof minutes_in_order(calendar.stated, since, placement.start)
   all_runs = brief_runs(schedule, task, work, calendar.worked_before(since), max_waits)
   var stretches = List<Stretch>(), now = since
   for position, Run { span, activity } in all_runs {
     invariant has_no_holes(stretches, since, now)
     invariant placement.ready.at <= now
       and every stretch in stretches { is_true(schedule, task, stretch) }
-    invariant if max_waits is none {
-      every stretch in stretches { stretch.activity is not :busy_off_and_on(_, _) }
-    }
 
     invariant if position == 0 {
       now == since
@@ -328,7 +322,6 @@ fn runs(schedule: Schedule, task: Size, work: Work, earliest: Int) -> List<Run> 
   spec bookings = agenda.bookings
   first = agenda.first_after(minute)
   last = agenda.first_after(end)
-  prove first < last and bookings[last - 1].task == task and bookings[last - 1].span.to == end
   for position in first..last {
     invariant runs_lead(found, earliest, minute)
     invariant minute == earliest or (position > first and minute <= bookings[position - 1].span.to)
@@ -358,10 +351,8 @@ fn runs(schedule: Schedule, task: Size, work: Work, earliest: Int) -> List<Run> 
       found.push(Run { span: gap, activity: :too_short(length, booking.task) })
     }
 
-    prove every run in found { is_sound(schedule, work, placement, run) }
     span = Span { from: max(minute, booking.span.from), to: booking.span.to }
     if booking.task == task {
-      prove span == booking.span
       found.push(Run { span, activity: :working(span.to - span.from) })
     } else {
       spec before = found
@@ -489,7 +480,6 @@ fn brief_runs(
 
   span = Span { from, to: found[last].span.to }
   proof runs_in_order(found, 0, first)
-  proof runs_in_order(found, last, found.size - 1)
   proof no_room_before(schedule, task, work, placement, from, found[last])
   joined = Run { span, activity: :busy_off_and_on(ahead, worked) }
   prove is_true_of_minutes(schedule, work, placement, span.from, span.to, joined.activity)

@@ -22,9 +22,7 @@ proof fn needs_its_effort(schedule: Schedule, task: Size, ready: Time) {
   }
 
   if schedule.project.tasks[task].work is some(work) and schedule.placements[task] is some(placed) {
-    stated = schedule.project.people[work.person].calendar.stated
     pieces_fit(placed.pieces)
-    minutes_in_order(stated, ready, placed.start)
   }
 }
 

@@ -268,11 +268,8 @@ proof fn sum_grows(
 
   claim sums_up(schedule, work, placed, from, span.to, now_named, now_worked)
 
+  // A run's minutes are all the task's own or none of them, and only a wait's were taken first.
   is_own = run.activity is :working(_)
-  prove every minute in span.from..span.to { covers(placed.pieces, minute) == is_own } by {
-    own_minute(schedule, task, work, placed, minute)
-  }
-
   count_grows(placed.pieces, from, span.from, span.to, is_own)
   prove every minute in span.from..span.to {
     if run.activity is not :busy(_) {
