@@ -1,11 +1,5 @@
 # Notes
 
-## Open questions
-- Should an urgent task put aside a begun task that can't be split? The ticket for `urgent` says that
-  an urgent task never waits for one that isn't, but rule 10 says that the begun task's person does
-  nothing else first, and the ticket doesn't name that rule. So rule 10 is kept: the urgent task waits,
-  and its delay names the begun one. Marking that one `interruptible` lets the urgent task in.
-
 ## Rules that must always hold
 1. Nobody is booked beyond their hours on any day, or for two things at once.
 2. Each task receives exactly its stated effort, or exactly what's left if it has begun.
@@ -63,7 +57,8 @@
   its links, and names every interruption.
 - A finish at midnight is shown as 24:00 on the day before. But a milestone that's put there by a
   not-before date or the project's start, directly or not, is shown at 00:00 on the day that begins.
-  So is a task that was done in the very minute that such a date allowed it to start.
+  So is a task that was done in the very minute that such a date allowed it to start. The finish if
+  people could be overbooked is shown by the same rule.
 - A task may be done in the very minute that it was allowed to start, and may have begun if that's
   the very minute of `today`. A task that's done or begun still needs its `who` and `effort` lines.
 - A mistake in a task's progress is reported at its `done` or `left` line. If it's behind a milestone
