@@ -227,12 +227,15 @@ Proved, of the schedule, whatever order the tasks are placed in:
   overlap, and add up to the booking.
 
 Proved, of the delays and the chain, from today or else the start of the project:
-- Every minute until a task's finish is put down to its work or to one true wait. A stretch of work,
-  or a wait for a person, includes the nights and days off within it.
+- Every minute until a task's finish is put down to its work, to one true wait, or to a line that joins
+  several. A stretch of work, or a wait for a person, includes the nights and days off within it.
 - A wait for a prerequisite names the one whose finish, plus its lag, comes last. The lag that's named
   is the whole one, even if it began before today.
 - A wait for a person names just the tasks that took that time, and each was placed before the task
   that waits. A gap that's called too short is shorter than the task.
+- A line that joins several waits names just the tasks that took any of its time before the task had its
+  pick. An interruptible task got all the rest, which is the work "in between". One that can't be split
+  would have fit in none of the gaps.
 - A wait for a calendar has no working minute in it.
 - A holiday, a leave or a special day is named only if it's in the person's calendar, and took some of
   their usual working time. Special hours within a holiday or a leave are never blamed.
@@ -267,6 +270,7 @@ Only tested:
   line on that day. On an earlier day of the line, they cost nothing and aren't named.
 - That each line looks for days off in the right person's calendar and dates, and which of several
   overlapping absences it names.
+- Which waits are joined, the order of their tasks before the last, and that an entry stays short.
 - All that's printed: the words, days and times, the waits and names that the list of delays leaves out,
   and the chart.
 
@@ -276,7 +280,17 @@ compared with a minute-by-minute model. So are the choice between the two refusa
 whether a prerequisite allows a task to be done or begun. Other refusals and the exit codes have fixed
 examples.
 
-10,000 tasks take up to about two seconds, and a test holds six shapes of random project to four. With
-50 people and up to two prerequisites for each task, they take 1.3 s. At worst, time grows with the
-square of the number of tasks: 20,000 for 100 people take 4 s, and 80,000 for 400 take 45 s. A replan
-takes no longer to level, and with half the tasks done it takes less than half the time.
+10,000 tasks take up to about two seconds, and tests hold random projects, and those that are crowded
+with appointments or days off, to four. Some times for 10,000 tasks:
+
+| Project                                                      | Time  |
+|--------------------------------------------------------------|------:|
+| 50 people, with up to two prerequisites for each task        | 0.7 s |
+| 5 people, each with a daily call and a 4h job for 1,000 days | 0.2 s |
+| One person, with a daily call and an 8h job for 5,000 days   | 0.9 s |
+| One person, with 1,200 short `on` days                       | 1.3 s |
+| One person, with 4,000 separate days off                     | 2.0 s |
+
+More days off than that take longer: it's 4 s if every task waits through 10,000 of them. At worst, time
+grows with the square of the number of tasks: 20,000 for 100 people take 2 s, and 80,000 for 400 take
+30 s. A replan takes no longer to level, and with half the tasks done it takes less than half the time.
