@@ -55,7 +55,8 @@ begins and ends like this:
         goes back to the start of the project
 
 The chain traces every wait, so speeding up a task that's on it may gain nothing. If a prerequisite
-finishes during the next person's leave, it's still marked `#`, but they'd be back no sooner.
+finishes during the next person's leave, both waits are named, and the chain goes on through that
+prerequisite and marks it `#`, though they'd be back no sooner.
 
 The list of delays is kept short. If a task has more than five "who is busy with" lines, they become
 one, from the first of them, or the too-short gap before it, to the end of the last:
@@ -94,6 +95,9 @@ three and the last, and counts the rest. The chain and `--why` are never shorten
 
 A name is one word, and may be used before it's defined. `start`, `not-before` and `deadline` may have
 a time of day. Without one, a deadline is the end of its day. Indentation is optional.
+
+A task has one person, so write shared work as a task for each, with a milestone after them. A deadline
+is a goal, and a schedule that misses one is still printed.
 
 The clock has 24 hours. The shifts on a `works` or an `on` line have to be listed earliest first, so
 `9:00-12:00 1:00-5:00` is bad input. Nothing else is guessed: `1:00-5:00 9:00-12:00` is accepted, and
@@ -173,8 +177,9 @@ Record progress in the same file, and the rest is leveled from today:
       effort 4h
       after bringup, firmware
 
-The table lists every task. The chart, the delays and the chain begin at today and leave out what's
-done, and aren't printed if everything is.
+A task that's done or begun needs its `who` and `effort` lines like any other. The table lists every
+task. The chart, the delays and the chain begin at today and leave out what's done, and aren't printed
+if everything is.
 
     Sensor board
     As of Mon 2027-01-11 00:00, with 38h of work left.
@@ -207,6 +212,16 @@ Past work isn't checked against efforts or calendars, but these are bad input:
   both `done` and `today` a time of day.
 - A task that's done or begun while a prerequisite isn't done, or before it was allowed to start.
 - Two begun tasks of one person, where neither is interruptible.
+
+## Limits
+
+- A leave or a holiday is always whole days, and words after its dates never change them.
+  `off 2027-01-04 2pm-4pm` and `off 2027-01-04 until Friday` each take just that whole day. To give
+  someone part of a day, write an `on` line with the hours that they do work.
+- `done` with no time of day means 24:00, so it misses a deadline of 17:00 that day.
+- A milestone at 00:00 meets a deadline of the day before, since that day ends at the same moment.
+- Time grows with the number of days off that tasks wait through. If 10,000 tasks wait through 10,000
+  separate days off, the report takes about four seconds.
 
 ## What's proved, and what's tested
 
@@ -291,6 +306,6 @@ with appointments or days off, to four. Some times for 10,000 tasks:
 | One person, with 1,200 short `on` days                       | 1.3 s |
 | One person, with 4,000 separate days off                     | 2.0 s |
 
-More days off than that take longer: it's 4 s if every task waits through 10,000 of them. At worst, time
+At worst, time
 grows with the square of the number of tasks: 20,000 for 100 people take 2 s, and 80,000 for 400 take
 30 s. A replan takes no longer to level, and with half the tasks done it takes less than half the time.

@@ -1,5 +1,5 @@
-// A slow, plain leveling of a generated project, a minute at a time. It's written from SPEC.md and
-// NOTES.md, and shares no code with the program.
+// A slow, plain leveling of a generated project, a minute at a time. It's written from SPEC.md,
+// README.md and NOTES.md, and shares no code with the program.
 import graph
 import time
 import ./generated { Person, Plan, Slot }

@@ -1,5 +1,5 @@
 // What the list of delays and the chain should say of a generated project. It's worked out a minute
-// at a time from the plan and the model's bookings, as NOTES.md describes.
+// at a time from the plan and the model's bookings, as README.md and NOTES.md describe.
 import ./generated { Person, Plan, time_of_day }
 import ./model { Model }
 
