@@ -31,7 +31,7 @@ pub spec fn is_whole(schedule: Schedule, link: Link) -> Bool {
 }
 
 spec fn is_handover(stretch: Stretch, start: Int) -> Bool {
-  stretch.to <= start and stretch.activity is :prerequisite(_) | :busy(_) | :busy_off_and_on(_, _)
+  stretch.to <= start and stretch.activity is :prerequisite(_) | :busy(_)
 }
 
 spec fn Link.follows(self, task: Size) -> Bool {
@@ -99,7 +99,7 @@ fn link_of(schedule: Schedule, task: Size) -> Link {
 fn handover(stretch: Stretch) -> Handover? {
   match stretch.activity {
     :prerequisite(before) => :prerequisite(before)
-    :busy(tasks) | :busy_off_and_on(tasks, _) => :person(tasks[tasks.size - 1])
+    :busy(tasks) => :person(tasks[tasks.size - 1])
     :lag(_) | :not_before | :off_hours | :too_short(_, _) | :working(_) => none
   }
 }

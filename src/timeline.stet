@@ -2,7 +2,7 @@
 part proofs/timeline
 
 import ./agenda { Booking, Span, covers }
-import ./calendar { Stated, minute_step, minutes_in_order }
+import ./calendar { Calendar, Stated, minute_step, minutes_in_order }
 import ./clock { Minutes, Time }
 import ./project { Prerequisite, Work }
 import ./schedule { Placement, Schedule, was_taken, went_before }
@@ -18,7 +18,6 @@ pub type Activity =
   | busy(List<Size>)  // The person works on these tasks, and finishes them in this order.
   | too_short(gap: Minutes, next: Size)  // The task doesn't fit before `next`, and can't be split.
   | working(Minutes)
-  | busy_off_and_on(List<Size>, worked: Minutes)  // Several waits for the person, and all between.
 
 // Whether the stretches lead from one time to another, each beginning where the one before it ends.
 pub spec fn has_no_holes(stretches: [Stretch], from: Int, to: Int) -> Bool {
@@ -40,14 +39,14 @@ pub spec fn is_true(schedule: Schedule, task: Size, stretch: Stretch) -> Bool {
       and stretch.to == placed.ready.at
     :not_before =>
       schedule.project.tasks[task].not_before == stretch.to and stretch.to == placed.ready.at
-    :off_hours | :busy(_) | :too_short(_, _) | :working(_) | :busy_off_and_on(_, _) => {
+    :off_hours | :busy(_) | :too_short(_, _) | :working(_) => {
       work = schedule.project.tasks[task].work else return false
       stated = schedule.project.people[work.person].calendar.stated
       from = stated.minutes_before(stretch.from)
       to = stated.minutes_before(stretch.to)
       placed.ready.at <= stretch.from
         and is_true_of_minutes(schedule, work, placed, from, to, stretch.activity)
-        and if stretch.activity is :busy(tasks) | :busy_off_and_on(tasks, _) {
+        and if stretch.activity is :busy(tasks) {
           tasks.last() is some(last) and finishes_at(schedule, last, stretch.to)
         }
     }
@@ -103,58 +102,6 @@ pub spec fn is_true_of_minutes(
       and (every piece in placed.pieces { to < piece.from })
       and is_ahead(schedule, work, placed, next)
       and any booking in agenda.bookings { booking.task == next and booking.span.from == to }
-
-    :busy_off_and_on(tasks, worked) => sums_up(schedule, work, placed, from, to, tasks, worked)
-      and has_no_room(schedule, work, placed, from, to)
-      and tasks.last() is some(last)
-      and end_of(schedule, last) == to
-  }
-}
-
-// Whether just these tasks took any of the minutes before the task had its pick, and it got this
-// many of them itself.
-pub spec fn sums_up(
-  schedule: Schedule,
-  work: Work,
-  placed: Placement,
-  from: Int,
-  to: Int,
-  tasks: [Size],
-  worked: Int,
-) -> Bool {
-  opaque
-  agenda = schedule.agendas.get(work.person) else return false
-  (every minute in from..to {
-    if was_taken(agenda, schedule.placements, placed.turn, minute, minute + 1) {
-      any booking in agenda.bookings {
-        tasks.has(booking.task) and booking.span.from <= minute < booking.span.to
-      }
-    }
-  })
-    and (every other in tasks {
-      is_ahead(schedule, work, placed, other) and from < end_of(schedule, other) <= to
-    })
-    and worked == range_list(from, to).count(minute => covers(placed.pieces, minute))
-}
-
-// Whether a task that can be split got each of the minutes that was free at its turn, and one that
-// can't would have fit at none of them.
-pub spec fn has_no_room(
-  schedule: Schedule,
-  work: Work,
-  placed: Placement,
-  from: Int,
-  to: Int,
-) -> Bool {
-  opaque
-  agenda = schedule.agendas.get(work.person) else return false
-  every minute in from..to {
-    if work.is_interruptible {
-      covers(placed.pieces, minute)
-        or was_taken(agenda, schedule.placements, placed.turn, minute, minute + 1)
-    } else {
-      was_taken(agenda, schedule.placements, placed.turn, minute, minute + work.effort)
-    }
   }
 }
 
@@ -166,14 +113,13 @@ pub spec fn is_ahead(schedule: Schedule, work: Work, placed: Placement, other: S
 }
 
 // The working minute after a task's last.
-spec fn end_minute(placement: Placement) -> Int { placement.pieces.last()?.to else 0 }
+pub spec fn end_minute(placement: Placement) -> Int { placement.pieces.last()?.to else 0 }
 
 pub spec fn end_of(schedule: Schedule, task: Size) -> Int {
   if schedule.placements.get(task) is some(some(placed)) { end_minute(placed) } else { 0 }
 }
 
-// If the task waits for its person more than `max_waits` times, those waits become one stretch.
-pub fn of_task(schedule: Schedule, task: Size, max_waits: Size? = none) -> List<Stretch> {
+pub fn of_task(schedule: Schedule, task: Size) -> List<Stretch> {
   require task < schedule.project.tasks.size and not schedule.is_done(task)
   claim schedule.placements[task] is some(placed)
     and has_no_holes(result, schedule.project.now(), placed.finish)
@@ -182,7 +128,7 @@ pub fn of_task(schedule: Schedule, task: Size, max_waits: Size? = none) -> List<
   var stretches = until_ready(schedule, task)
   if schedule.project.tasks[task].work is some(work) {
     ready = schedule.placement(task).ready.at
-    stretches.append(once_ready(schedule, task, work, ready, max_waits))
+    stretches.append(until_finish(schedule, task, work, ready))
   }
 
   stretches
@@ -208,7 +154,7 @@ pub fn since_last_wait(schedule: Schedule, task: Size) -> List<Stretch> {
   if minute < calendar.worked_before(placement.ready.at) { return of_task(schedule, task) }
   since =
     calendar.time_of(minute, placement.ready.at) else panic("a placed task is within its calendar")
-  stretches = once_ready(schedule, task, work, since, none)
+  stretches = until_finish(schedule, task, work, since)
   proof waits_before_start(schedule, task, work, placement, stretches[0])
   stretches
 }
@@ -217,7 +163,7 @@ fn add_unless_empty(edit stretches: List<Stretch>, from: Time, to: Time, take ac
   if from != to { stretches.push(Stretch { from, to, activity }) }
 }
 
-fn until_ready(schedule: Schedule, task: Size) -> List<Stretch> {
+pub fn until_ready(schedule: Schedule, task: Size) -> List<Stretch> {
   proved require not schedule.is_done(task)
   claim schedule.placements[task] is some(placed)
     and has_no_holes(result, schedule.project.now(), placed.ready.at)
@@ -240,80 +186,110 @@ fn until_ready(schedule: Schedule, task: Size) -> List<Stretch> {
   stretches
 }
 
-fn once_ready(
-  schedule: Schedule,
-  task: Size,
-  work: Work,
-  since: Time,
-  max_waits: Size?,
-) -> List<Stretch> {
+// `since` may be any time from when the task is ready to when it starts.
+fn until_finish(schedule: Schedule, task: Size, work: Work, since: Time) -> List<Stretch> {
   proved require task < schedule.project.tasks.size and schedule.project.tasks[task].work == work
   proved require schedule.placements[task] is some(placed)
     and placed.ready.at <= since <= placed.start
   claim schedule.placements[task] is some(placed) and has_no_holes(result, since, placed.finish)
   claim every stretch in result { is_true(schedule, task, stretch) }
-  claim if max_waits is none {
-    every stretch in result { stretch.activity is not :busy_off_and_on(_, _) }
-  }
 
   calendar = schedule.project.people[work.person].calendar
-  placement = schedule.placement(task)
-  all_runs = brief_runs(schedule, task, work, calendar.worked_before(since), max_waits)
-  var stretches = List<Stretch>(), now = since
-  for position, Run { span, activity } in all_runs {
-    invariant has_no_holes(stretches, since, now)
+  found = runs(schedule, task, work, calendar.worked_before(since))
+  of_runs(schedule, task, work, found, since, schedule.placement(task).finish)
+}
+
+// Puts runs on the clock, with the person's time off around them. They have to take up all the
+// working minutes from `from` up to `to`.
+pub fn of_runs(
+  schedule: Schedule,
+  task: Size,
+  work: Work,
+  found: [Run],
+  from: Time,
+  to: Time,
+) -> List<Stretch> {
+  proved require task < schedule.project.tasks.size and schedule.project.tasks[task].work == work
+  proved require schedule.placements[task] is some(placed)
+    and placed.ready.at <= from <= to
+    and are_true(schedule, work, placed, found)
+
+  spec stated = schedule.project.people[work.person].calendar.stated
+
+  proved require runs_lead(found, stated.minutes_before(from), stated.minutes_before(to))
+  claim has_no_holes(result, from, to)
+  claim every stretch in result { is_true(schedule, task, stretch) }
+
+  calendar = schedule.project.people[work.person].calendar
+  spec placement = schedule.placement(task)
+  var stretches = List<Stretch>(), now = from
+  for position, Run { span, activity } in found {
+    invariant has_no_holes(stretches, from, now)
     invariant placement.ready.at <= now
       and every stretch in stretches { is_true(schedule, task, stretch) }
 
     invariant if position == 0 {
-      now == since
+      now == from
     } else {
-      calendar.stated.is_working(now - 1)
-        and calendar.stated.minutes_before(now) == all_runs[position - 1].span.to
+      stated.is_working(now - 1) and stated.minutes_before(now) == found[position - 1].span.to
     }
 
-    prove calendar.stated.minutes_before(now) == span.from
-    (some(from), some(last)) = (calendar.time_of(span.from), calendar.time_of(span.to - 1)) else {
-      panic("a placed task is within its calendar")
-    }
-
-    proof minute_step(calendar.stated, last)
-    add_unless_empty(edit stretches, now, from, :off_hours)
-    now = last + 1
+    prove stated.minutes_before(now) == span.from
+    (begins, ends) = on_the_clock(calendar, span)
+    add_unless_empty(edit stretches, now, begins, :off_hours)
+    now = ends
     prove is_true_of_minutes(schedule, work, placement, span.from, span.to, activity)
-    prove if activity is :busy(tasks) | :busy_off_and_on(tasks, _) {
+    prove if activity is :busy(tasks) {
       tasks.last() is some(ahead) and finishes_at(schedule, ahead, now)
     } by {
-      if activity is :busy(tasks) | :busy_off_and_on(tasks, _)
+      if activity is :busy(tasks)
           and tasks.last() is some(ahead)
           and schedule.placements[ahead] is some(other) {
-        same_end(calendar.stated, now, other.finish)
+        same_end(stated, now, other.finish)
       }
     }
 
-    stretches.push(Stretch { from, to: now, activity })
+    stretches.push(Stretch { from: begins, to: ends, activity })
   }
 
-  proof same_end(calendar.stated, now, placement.finish)
+  add_unless_empty(edit stretches, now, to, :off_hours)
   stretches
 }
 
+// Returns when the first of these working minutes begins, and when the last one ends.
+pub fn on_the_clock(calendar: Calendar, span: Span) -> (Time, Time) {
+  proved require span.from >= 0
+  claim calendar.stated.is_working(result.0)
+    and calendar.stated.minutes_before(result.0) == span.from
+  claim calendar.stated.is_working(result.1 - 1)
+    and calendar.stated.minutes_before(result.1) == span.to
+
+  (some(first), some(last)) = (calendar.time_of(span.from), calendar.time_of(span.to - 1)) else {
+    panic("a placed task is within its calendar")
+  }
+
+  proof minute_step(calendar.stated, last)
+  (first, last + 1)
+}
+
 // A stretch, in the person's working minutes.
-type Run { span: Span, activity: Activity }
+pub data Run { span: Span, activity: Activity }
+
+pub spec fn are_true(schedule: Schedule, work: Work, placed: Placement, found: [Run]) -> Bool {
+  every run in found {
+    is_true_of_minutes(schedule, work, placed, run.span.from, run.span.to, run.activity)
+  }
+}
 
 // Says what the person's working time went to, from this minute until the task finished.
-fn runs(schedule: Schedule, task: Size, work: Work, earliest: Int) -> List<Run> {
+pub fn runs(schedule: Schedule, task: Size, work: Work, earliest: Int) -> List<Run> {
   proved require task < schedule.project.tasks.size and schedule.project.tasks[task].work == work
   proved require schedule.placements[task] is some(placed)
     and first_minute(schedule, work, placed) <= earliest <= placed.pieces[0].from
   claim schedule.placements[task] is some(placed)
     and result.size > 0
     and runs_lead(result, earliest, end_minute(placed))
-  claim schedule.placements[task] is some(placed) and every run in result {
-    is_true_of_minutes(schedule, work, placed, run.span.from, run.span.to, run.activity)
-  }
-
-  claim every run in result { run.activity is not :busy_off_and_on(_, _) }
+  claim schedule.placements[task] is some(placed) and are_true(schedule, work, placed, result)
 
   placement = schedule.placement(task)
   agenda = schedule.agendas[work.person]
@@ -336,7 +312,7 @@ fn runs(schedule: Schedule, task: Size, work: Work, earliest: Int) -> List<Run> 
     }
 
     invariant every run in found { is_sound(schedule, work, placement, run) }
-    invariant is_joined(found)
+    invariant has_whole_queues(found)
 
     booking = agenda.bookings[position]
 
@@ -391,17 +367,17 @@ fn runs(schedule: Schedule, task: Size, work: Work, earliest: Int) -> List<Run> 
   found
 }
 
-// Joins bookings that follow each other into one run. A split task has no free time between its
+// Bookings that follow each other make one run. A split task has no free time between its
 // pieces, so its last piece is in the same run, and it's named just once, there.
 fn add_busy(edit found: List<Run>, span: Span, task: Size, placement: Placement) {
   proved require placement.pieces.size > 0
   spec before = old found
-  spec is_joining = before.size > 0 and before[before.size - 1].activity is :busy(_)
-  claim found.size == before.size + if is_joining { 0 } else { 1 }
+  spec is_extending = before.size > 0 and before[before.size - 1].activity is :busy(_)
+  claim found.size == before.size + if is_extending { 0 } else { 1 }
   claim every i in 0..found.size - 1 { found[i] == before[i] }
   claim found[found.size - 1].activity is :busy(_) and found[found.size - 1].span.to == span.to
   claim found[found.size - 1].span.from
-    == if is_joining { before[before.size - 1].span.from } else { span.from }
+    == if is_extending { before[before.size - 1].span.from } else { span.from }
   claim last_queue(found)
     == last_queue(before) + if span.to == end_minute(placement) { [task] } else { [] }
 
@@ -410,78 +386,4 @@ fn add_busy(edit found: List<Run>, span: Span, task: Size, placement: Placement)
   run.span.to = span.to
   is_last_piece = span.to == placement.pieces[placement.pieces.size - 1].to
   if is_last_piece and edit run.activity is :busy(tasks) { tasks.push(task) }
-}
-
-// If there are more than `max_waits` waits for the person, makes one run of all from the first, or
-// the gap before it, to the last.
-fn brief_runs(
-  schedule: Schedule,
-  task: Size,
-  work: Work,
-  earliest: Int,
-  max_waits: Size?,
-) -> List<Run> {
-  proved require task < schedule.project.tasks.size and schedule.project.tasks[task].work == work
-  proved require schedule.placements[task] is some(placed)
-    and first_minute(schedule, work, placed) <= earliest <= placed.pieces[0].from
-  claim schedule.placements[task] is some(placed)
-    and result.size > 0
-    and runs_lead(result, earliest, end_minute(placed))
-  claim schedule.placements[task] is some(placed) and every run in result {
-    is_true_of_minutes(schedule, work, placed, run.span.from, run.span.to, run.activity)
-  }
-
-  claim if max_waits is none {
-    every run in result { run.activity is not :busy_off_and_on(_, _) }
-  }
-
-  found = runs(schedule, task, work, earliest)
-  limit = max_waits else return found
-  if found.count(run => run.activity is :busy(_)) <= limit { return found }
-  (some(first), some(last)) = (
-    found.find_where(run => run.activity is not :working(_)),
-    found.find_last_where(run => run.activity is :busy(_)),
-  ) else panic("there are waits to join")
-
-  spec placement = schedule.placement(task)
-  from = found[first].span.from
-  var ahead = List<Size>(), worked: Minutes = 0
-  for position in first..last + 1 {
-    invariant sums_up(
-      schedule,
-      work,
-      placement,
-      from,
-      if position == first { from } else { found[position - 1].span.to },
-      ahead,
-      worked,
-    )
-    invariant if position > first {
-      from < found[position - 1].span.to
-        and if found[position - 1].activity is :busy(tasks) { ahead.last() == tasks.last() }
-    }
-
-    spec (named, before) = (ahead, worked)
-    if found[position].activity is :busy(tasks) { ahead.extend(tasks) }
-    if found[position].activity is :working(minutes) { worked += minutes }
-    proof sum_grows(
-      schedule,
-      task,
-      work,
-      placement,
-      from,
-      found[position],
-      named,
-      before,
-      ahead,
-      worked,
-    )
-  }
-
-  span = Span { from, to: found[last].span.to }
-  proof runs_in_order(found, 0, first)
-  proof no_room_before(schedule, task, work, placement, from, found[last])
-  joined = Run { span, activity: :busy_off_and_on(ahead, worked) }
-  prove is_true_of_minutes(schedule, work, placement, span.from, span.to, joined.activity)
-  copy found[..first] + [joined] + found[last + 1..]
 }

@@ -1,4 +1,5 @@
 // Checks that a schedule has its urgent tasks first, and shows what that means for their waits.
+import ./joining { JoinedWaits }
 import ./schedule { Schedule, went_before }
 import ./timeline { Stretch }
 
@@ -56,9 +57,21 @@ pub proof fn never_waits_for_ordinary_work(
 ) {
   require goes_first(schedule, is_urgent) and is_urgent.get(task) == true
   require timeline.is_true(schedule, task, stretch)
-  claim if stretch.activity is :busy(ahead) | :busy_off_and_on(ahead, _) {
+  claim if stretch.activity is :busy(ahead) {
     every other in ahead { not can_wait(schedule, is_urgent, other) }
   }
 
   claim if stretch.activity is :too_short(_, next) { not can_wait(schedule, is_urgent, next) }
+}
+
+// Nor is such work named when an urgent task's waits are joined.
+pub proof fn joined_waits_name_no_ordinary_work(
+  schedule: Schedule,
+  is_urgent: [Bool],
+  task: Size,
+  waits: JoinedWaits,
+) {
+  require goes_first(schedule, is_urgent) and is_urgent.get(task) == true
+  require joining.are_true_waits(schedule, task, waits)
+  claim every other in waits.ahead { not can_wait(schedule, is_urgent, other) }
 }

@@ -14,7 +14,7 @@ type Cause =
   | queue(List<Int>)
   | gap(minutes: Int, next: Int)
   | work(Int)
-  | many_queues(ahead: List<Int>, worked: Int)
+  | joined(ahead: List<Int>, worked: Int)
 
 type Line { from: Int, to: Int, cause: Cause, losses: List<Text> = [] }
 
@@ -22,7 +22,7 @@ pub fn delays(plan: Plan, model: Model) -> Text {
   var text = ""
   for task in model.by_start() {
     if plan.is_done(task) { continue }
-    shown = brief_lines(plan, model, task).filter(line => {
+    shown = joined_lines(plan, model, task).filter(line => {
       line.cause is not :calendar or line.to - line.from >= 1440 or not line.losses.is_empty()
     })
 
@@ -74,7 +74,7 @@ fn lines(plan: Plan, model: Model, task: Int) -> List<Line> {
   all.filter(line => line.from < line.to)
 }
 
-fn brief_lines(plan: Plan, model: Model, task: Int) -> List<Line> {
+fn joined_lines(plan: Plan, model: Model, task: Int) -> List<Line> {
   all = lines(plan, model, task)
   queues = all.filter(line => line.cause is :queue(_))
   if queues.size <= 5 { return all }
@@ -87,7 +87,7 @@ fn brief_lines(plan: Plan, model: Model, task: Int) -> List<Line> {
   }
 
   person = plan.work(task)?.person else panic("only work waits for a person")
-  cause: Cause = :many_queues(ahead.keys().sorted_by(other => model.tasks[other].finish), worked)
+  cause: Cause = :joined(ahead.keys().sorted_by(other => model.tasks[other].finish), worked)
   all.filter(line => line.to <= from)
     + [Line { from, to, cause, losses: losses(plan, person, from, to) }]
     + all.filter(line => line.from >= to)
@@ -173,7 +173,7 @@ fn Line.text(self, plan: Plan, task: Int, shortens: Bool) -> Text {
     :queue(ahead) => "waits for {person}, who is busy with {listed(ahead, shortens)}"
     :gap(minutes, next) => "can't be split, and {person} has only {hours(minutes)} before t{next}"
     :work(minutes) => "gets {hours(minutes)} of work"
-    :many_queues(ahead, worked) => {
+    :joined(ahead, worked) => {
       between: Text = if plan.work(task)?.is_interruptible == true {
         "gets {hours(worked)} of work in between"
       } else {

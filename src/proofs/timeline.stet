@@ -2,12 +2,12 @@
 part of timeline
 
 // The first working minute in which a task is ready.
-spec fn first_minute(schedule: Schedule, work: Work, placement: Placement) -> Int {
+pub spec fn first_minute(schedule: Schedule, work: Work, placement: Placement) -> Int {
   if work.person >= schedule.project.people.size { return 0 }
   schedule.project.people[work.person].calendar.stated.minutes_before(placement.ready.at)
 }
 
-spec fn runs_lead(runs: [Run], from: Int, to: Int) -> Bool {
+pub spec fn runs_lead(runs: [Run], from: Int, to: Int) -> Bool {
   if runs.size == 0 { return from == to }
   runs[0].span.from == from
     and runs[runs.size - 1].span.to == to
@@ -15,7 +15,7 @@ spec fn runs_lead(runs: [Run], from: Int, to: Int) -> Bool {
 }
 
 // A working minute ends at just one time.
-proof fn same_end(stated: Stated, a: Int, b: Int) {
+pub proof fn same_end(stated: Stated, a: Int, b: Int) {
   require stated.is_working(a - 1) and stated.is_working(b - 1)
   require stated.minutes_before(a) == stated.minutes_before(b)
   claim a == b
@@ -59,7 +59,8 @@ spec fn is_queue(
     }
 }
 
-spec fn is_joined(runs: [Run]) -> Bool {
+// A queue of tasks is never cut into two runs.
+spec fn has_whole_queues(runs: [Run]) -> Bool {
   every i in 1..runs.size {
     runs[i - 1].activity is not :busy(_) or runs[i].activity is not :busy(_)
   }
@@ -210,28 +211,14 @@ proof fn ends_by_free_minute(
   if schedule.placements[booking.task] is some(other) { prove not covers(other.pieces, free) }
 }
 
-proof fn runs_in_order(runs: [Run], early: Int, late: Int) {
-  require 0 <= early <= late < runs.size
-  require every i in 1..runs.size { runs[i - 1].span.to == runs[i].span.from }
-  claim runs[early].span.from <= runs[late].span.from and runs[early].span.to <= runs[late].span.to
-  decreases late
-
-  if early < late { runs_in_order(runs, early, late - 1) }
-}
-
-// Minutes that are all the task's own add to its count, and those that are none of them don't.
-proof fn count_grows(pieces: [Span], from: Int, at: Int, to: Int, is_own: Bool) {
-  require from <= at <= to and every minute in at..to { covers(pieces, minute) == is_own }
-  claim range_list(from, to).count(minute => covers(pieces, minute))
-    == range_list(from, at).count(minute => covers(pieces, minute))
-      + if is_own { to - at } else { 0 }
-  decreases to - at
-
-  if at < to { count_grows(pieces, from, at, to - 1, is_own) }
-}
-
 // A minute that a task got wasn't taken by one that went before it.
-proof fn own_minute(schedule: Schedule, task: Size, work: Work, placed: Placement, minute: Int) {
+pub proof fn own_minute(
+  schedule: Schedule,
+  task: Size,
+  work: Work,
+  placed: Placement,
+  minute: Int,
+) {
   require task < schedule.placements.size
     and schedule.placements[task] == placed
     and schedule.project.tasks[task].work == work
@@ -240,71 +227,6 @@ proof fn own_minute(schedule: Schedule, task: Size, work: Work, placed: Placemen
       if booking.span.from <= minute < booking.span.to { booking.task == task }
     }
   }
-}
-
-proof fn sum_grows(
-  schedule: Schedule,
-  task: Size,
-  work: Work,
-  placed: Placement,
-  from: Int,
-  run: Run,
-  named: [Size],
-  worked: Int,
-  now_named: [Size],
-  now_worked: Int,
-) {
-  require task < schedule.placements.size
-    and schedule.placements[task] == placed
-    and schedule.project.tasks[task].work == work
-
-  spec span = run.span
-
-  require from <= span.from and sums_up(schedule, work, placed, from, span.from, named, worked)
-  require run.activity is not :busy_off_and_on(_, _)
-    and is_true_of_minutes(schedule, work, placed, span.from, span.to, run.activity)
-  require now_named == if run.activity is :busy(tasks) { named + tasks } else { named }
-  require now_worked == worked + if run.activity is :working(minutes) { minutes } else { 0 }
-
-  claim sums_up(schedule, work, placed, from, span.to, now_named, now_worked)
-
-  // A run's minutes are all the task's own or none of them, and only a wait's were taken first.
-  is_own = run.activity is :working(_)
-  count_grows(placed.pieces, from, span.from, span.to, is_own)
-  prove every minute in span.from..span.to {
-    if run.activity is not :busy(_) {
-      not was_taken(
-        schedule.agendas[work.person],
-        schedule.placements,
-        placed.turn,
-        minute,
-        minute + 1,
-      )
-    }
-  } by {
-    own_minute(schedule, task, work, placed, minute)
-  }
-}
-
-// A task skipped no room up to the end of a wait, since one that can't be split begins after it.
-proof fn no_room_before(
-  schedule: Schedule,
-  task: Size,
-  work: Work,
-  placed: Placement,
-  from: Int,
-  wait: Run,
-) {
-  require task < schedule.placements.size
-    and schedule.placements[task] == placed
-    and schedule.project.tasks[task].work == work
-  require first_minute(schedule, work, placed) <= from and wait.span.to <= end_minute(placed)
-  require wait.activity is :busy(_)
-    and is_true_of_minutes(schedule, work, placed, wait.span.from, wait.span.to, wait.activity)
-  claim has_no_room(schedule, work, placed, from, wait.span.to)
-
-  own_minute(schedule, task, work, placed, wait.span.to - 1)
-  prove not covers(placed.pieces, wait.span.to - 1)
 }
 
 // No gap ends at a task's start, so the working minute before it went to a task that's ahead.
@@ -324,7 +246,7 @@ proof fn waits_before_start(
   require placed.ready.at <= stretch.from
     and stated.is_working(stretch.from)
     and stated.minutes_before(stretch.from) == placed.pieces[0].from - 1
-  require is_true(schedule, task, stretch) and stretch.activity is not :busy_off_and_on(_, _)
+  require is_true(schedule, task, stretch)
 
   claim stretch.activity is :busy(_) and stretch.to <= placed.start
 
