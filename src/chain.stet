@@ -1,6 +1,7 @@
 // Traces a task's finish back to today, or else to the start of the project.
 import ./schedule { Schedule, went_before }
-import ./timeline { Stretch, finishes_at, has_no_holes, is_ahead, is_true, lets_go_last }
+import ./stretch { Stretch, has_no_holes, is_ahead, is_true, lets_go_last }
+import ./timeline
 
 // A task, and the part of its timeline that comes after the task that it last waited for.
 pub data Link { task: Size, stretches: List<Stretch>, waited_for: Handover? }

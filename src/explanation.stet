@@ -5,7 +5,7 @@ import ./clock { Time }
 import ./joining { JoinedWaits }
 import ./project { Person, Work }
 import ./schedule { Schedule }
-import ./timeline { Stretch }
+import ./stretch { Stretch }
 
 // With one person's hundreds of tasks or days off, naming all that hold up each task would bury the
 // report.

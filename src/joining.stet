@@ -6,11 +6,12 @@ import ./agenda { Span, covers }
 import ./calendar { minutes_in_order }
 import ./clock { Minutes, Time }
 import ./project { Work }
+import ./runs { Run, are_true, first_minute, own_minute, runs_lead }
 import ./schedule { Placement, Schedule, was_taken }
-import ./timeline {
-  Run, Stretch, are_true, end_minute, end_of, finishes_at, first_minute, has_no_holes, is_ahead,
-  is_true, is_true_of_minutes, own_minute, runs_lead, same_end,
+import ./stretch {
+  Stretch, end_minute, end_of, finishes_at, has_no_holes, is_ahead, is_true, is_true_of_minutes,
 }
+import ./timeline { same_end }
 
 // Listing each wait of a task that has to get past hundreds of appointments would bury the report.
 const max_waits = 5
@@ -124,7 +125,7 @@ pub fn entry_of(schedule: Schedule, task: Size) -> Entry {
   placement = schedule.placement(task)
   (ready, finish) = (placement.ready.at, placement.finish)
   calendar = schedule.project.people[work.person].calendar
-  found = timeline.runs(schedule, task, work, calendar.worked_before(ready))
+  found = runs.since(schedule, task, work, calendar.worked_before(ready))
   (first, last) = runs_to_join(found) else {
     stretches.append(timeline.of_runs(schedule, task, work, found, ready, finish))
     return :plain(stretches)

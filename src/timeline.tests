@@ -1,4 +1,5 @@
 import ./generated { Plan, Slot }
+import ./project { Prerequisite }
 import ./samples { in_file_order }
 
 fn activities(lines: Str, task: Size) -> List<Activity> {

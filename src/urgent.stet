@@ -1,7 +1,7 @@
 // Checks that a schedule has its urgent tasks first, and shows what that means for their waits.
 import ./joining { JoinedWaits }
 import ./schedule { Schedule, went_before }
-import ./timeline { Stretch }
+import ./stretch { Stretch, is_true }
 
 // Whether a task has work that isn't urgent, and that its person needn't carry on with.
 pub spec fn can_wait(schedule: Schedule, is_urgent: [Bool], task: Size) -> Bool {
@@ -56,7 +56,7 @@ pub proof fn never_waits_for_ordinary_work(
   stretch: Stretch,
 ) {
   require goes_first(schedule, is_urgent) and is_urgent.get(task) == true
-  require timeline.is_true(schedule, task, stretch)
+  require is_true(schedule, task, stretch)
   claim if stretch.activity is :busy(ahead) {
     every other in ahead { not can_wait(schedule, is_urgent, other) }
   }
