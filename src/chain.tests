@@ -42,6 +42,6 @@ test "a chain has no holes, and each link waited for the next" (plan: Plan) {
       }
     }
 
-    expect links[0].task == last and now <= schedule.finish()
+    expect links[0].task == last and now <= schedule.finish().at
   }
 }

@@ -22,7 +22,7 @@ type Scale { first_day: Day, column_count: Int, days_per_column: Int, column_wid
 
 fn Scale.new(schedule: Schedule, width: Width) -> Scale {
   first_day = clock.day_of(schedule.project.now())
-  days = schedule.finish_day() - first_day + 1
+  days = schedule.finish().day - first_day + 1
   days_per_column = days.ceil_div(width)
   column_count = days.ceil_div(days_per_column)
   Scale { first_day, column_count, days_per_column, column_width: min(width / column_count, 3) }
@@ -78,7 +78,7 @@ fn Scale.milestone(self, day: Day) -> Text {
 pub fn draw(schedule: Schedule, width: Width) -> Text {
   scale = Scale.new(schedule, width)
   on_chain = chain.tasks_in(chain.trace(schedule, schedule.last_task()))
-  finish_days = schedule.finish_days()
+  finishes = schedule.finishes()
   var rows: List<List<Text>> = [["", "", scale.dates()], ["", "", scale.heading()]]
   for task in schedule.remaining_by_start() {
     placement = schedule.placement(task)
@@ -91,7 +91,7 @@ pub fn draw(schedule: Schedule, width: Width) -> Text {
         scale.bar((from, to) => task_symbol(placement, person.calendar, from, to, symbol)),
       ])
     } else {
-      row.extend(["", scale.milestone(finish_days[task])])
+      row.extend(["", scale.milestone(finishes[task].day)])
     }
 
     if schedule.lateness(task) is not none { row[2].add(" LATE") }

@@ -5,7 +5,8 @@ part proofs/leveling
 import graph
 import ./agenda { Span }
 import ./calendar { minutes_in_order }
-import ./clock { Day, Time }
+import ./clock { Time }
+import ./finish { Finish }
 import ./precedence { Precedence }
 import ./project { OutOfTime, Project }
 import ./schedule { Schedule }
@@ -23,8 +24,7 @@ const max_passes = 12
 pub data Leveled {
   schedule: Schedule,
   rule: Rule,
-  draft_finish: Time,  // The finish if people could do any number of things at once.
-  draft_finish_day: Day,
+  draft_finish: Finish,  // The finish if people could do any number of things at once.
 } where every placement in schedule.placements { placement is not none }
 
 // Every rule ran out of time, the first of them at this task. Another order might not.
@@ -51,13 +51,11 @@ pub fn level(project: Project) -> Leveled {
   claim if fails OutOfTime(_) { is_impossible(project) }
 
   order = project.dependency_order()
-  draft = draft_finishes(project, order)
-  draft_finish = draft.max() else project.start
-  draft_finish_day = project.finish_days(draft).max() else clock.day_of(project.start)
+  draft_finish = finish.latest(finish.of_tasks(project, draft_finishes(project, order)))
   is_urgent = project.urgency()
   var best: Leveled? = none, first_failure: NoneFound? = none
   for rule in Rule.all {
-    horizon = if rule is :deadlines_first { clock.end_of_time } else { draft_finish }
+    horizon = if rule is :deadlines_first { clock.end_of_time } else { draft_finish.at }
     due = due_times(project, order, horizon)
     schedule = follow(project, rule, due, is_urgent) catch OutOfTime { task } {
       // Someone who leaves for good may still get through their tasks in another order.
@@ -68,7 +66,7 @@ pub fn level(project: Project) -> Leveled {
     if best is some(so_far) and harm(so_far.schedule) <= harm(schedule) { continue }
 
     // allow(slow-guard): one look at each task is little beside placing them all.
-    best = Leveled { schedule, rule, draft_finish, draft_finish_day }
+    best = Leveled { schedule, rule, draft_finish }
   }
 
   leveled = best else fail (first_failure else panic("each rule gives a schedule or a failure"))
@@ -83,7 +81,8 @@ pub fn level(project: Project) -> Leveled {
 // finish.
 fn harm(schedule: Schedule) -> (Int, Int, Int) {
   lateness = schedule.late_tasks().filter_map(task => schedule.lateness(task))
-  (lateness.size, lateness.sum(minutes => Int(minutes)), schedule.finish())
+  last = schedule.placement(schedule.last_task())
+  (lateness.size, lateness.sum(minutes => Int(minutes)), last.finish)
 }
 
 fn draft_finishes(project: Project, order: [Size]) -> List<Time> {

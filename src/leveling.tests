@@ -73,7 +73,7 @@ test "the order of the file settles a tie, and the draft has everything at once"
   leveled = level(project_of("task b;who ann;effort 8h;task a;who ann;effort 8h"))
   expect times(leveled.schedule)
     == ["b Mon 04 09:00 to Mon 04 17:00", "a Tue 05 09:00 to Tue 05 17:00"]
-  expect short(clock.end_text(leveled.draft_finish)) == "Mon 04 17:00"
+  expect short(leveled.draft_finish.text()) == "Mon 04 17:00"
 }
 
 test "a deadline may be long past" {
@@ -185,7 +185,7 @@ test "the printed bookings keep to hours, efforts and prerequisites" (plan: Plan
   slots = plan.printed_slots(schedule)
   expect slots.all(slot => slot.minute >= plan.now() and not plan.is_done(slot.task))
   for person in Person.all {
-    hours = Set.of(plan.working_minutes(person, 0, plan.minute(schedule.finish())))
+    hours = Set.of(plan.working_minutes(person, 0, plan.minute(schedule.finish().at)))
     booked = slots.filter(slot => slot.person == person).map(slot => slot.minute)
     expect booked.all(minute => hours.has(minute)) and Set.of(booked).size == booked.size
   }
@@ -249,7 +249,7 @@ test "room, ties and the choice among the orders agree with a plain model" (plan
   leveled = plan.leveled()
   expected = model.level(plan)
   expect leveled.rule.name == expected.order.name
-  expect plan.minute(leveled.draft_finish) == expected.draft_finish
+  expect plan.minute(leveled.draft_finish.at) == expected.draft_finish
   for task, placed in expected.tasks {
     expect leveled.schedule.placement(task).turn == placed.turn
     expect plan.minute(leveled.schedule.placement(task).finish) == placed.finish

@@ -1,7 +1,7 @@
 // A project as its author stated it. Tasks and people are known by their positions in its lists.
 import graph
 import ./calendar { Calendar }
-import ./clock { Day, Minutes, Time }
+import ./clock { Minutes, Time }
 
 pub data Project {
   title: Text?,
@@ -70,22 +70,6 @@ pub fn Project.dependency_order(self) -> List<Size> {
 // not. A mark on what's done reaches no work, since all that it depends on is done too.
 pub fn Project.urgency(self) -> List<Bool> {
   @dependency_graph().descendants(@tasks.map(task => task.is_marked_urgent))
-}
-
-// Returns the day on which each task's finish is shown. Midnight closes the day before, unless that
-// would put a milestone on an earlier day than something that it waits for.
-pub fn Project.finish_days(self, finishes: [Time]) -> List<Day> {
-  var days = List<Day>.filled(@tasks.size, 0)
-  for task in @dependency_order() {
-    var earliest = max(@start, @tasks[task].not_before else 0)
-    for before in @tasks[task].prerequisites {
-      earliest = max(earliest, clock.start_of(days[before.task]) + before.lag)
-    }
-
-    days[task] = max(clock.closing_day(finishes[task]), clock.day_of(earliest))
-  }
-
-  days
 }
 
 // The task couldn't be finished before the calendar ends, with the year 9999.

@@ -3,6 +3,7 @@ import unicode
 import ./chart
 import ./clock
 import ./explanation
+import ./finish { Finish }
 import ./leveling { Leveled }
 import ./schedule { Schedule }
 
@@ -22,7 +23,7 @@ pub fn full(leveled: Leveled, chart_width: chart.Width) -> Text {
 }
 
 pub fn why(schedule: Schedule, task: Size) -> Text {
-  finish = clock.time_text(schedule.finish_days()[task], schedule.placement(task).finish)
+  finish = schedule.finishes()[task].text()
   name = schedule.project.tasks[task].name
   if schedule.is_done(task) { return "{name} was done {finish}.\n" }
   "Why {name} finishes {finish}, latest first\n{explanation.why(schedule, task)}"
@@ -37,10 +38,10 @@ fn summary(leveled: Leveled) -> Text {
     text.add("As of {clock.start_text(today)}, with {left} of work left.\n")
   }
 
-  text.add("Finishes {clock.time_text(schedule.finish_day(), schedule.finish())}.\n")
-  if leveled.draft_finish < schedule.finish() {
-    finish = clock.time_text(leveled.draft_finish_day, leveled.draft_finish)
-    text.add("If people could be overbooked, it would finish {finish}.\n")
+  finish = schedule.finish()
+  text.add("Finishes {finish.text()}.\n")
+  if leveled.draft_finish.at < finish.at {
+    text.add("If people could be overbooked, it would finish {leveled.draft_finish.text()}.\n")
   }
 
   urgent = schedule.remaining_marked_urgent()
@@ -66,37 +67,29 @@ table rule_note(rule: leveling.Rule) -> Str? {
 }
 
 fn task_table(schedule: Schedule) -> Text {
-  finish_days = schedule.finish_days()
+  finishes = schedule.finishes()
   var rows: List<List<Text>> = [["Task", "Who", "Effort", "Start", "Finish", "Deadline"]]
-  for task in schedule.tasks_by_start() {
-    stated = schedule.project.tasks[task]
-    var row: List<Text> = [
-      stated.name,
-      "",
-      "",
-      "",
-      clock.time_text(finish_days[task], schedule.placement(task).finish),
-    ]
-    if stated.person() is some(person) { row[1] = schedule.project.people[person].name }
-    if stated.work is some(work) {
-      row[2] = clock.hours_text(work.effort)
-      if work.has_begun { row[2].add(" left") }
-      row[3] = clock.start_text(schedule.placement(task).start)
-    }
-
-    if schedule.is_done(task) { row[2] = "done" }
-    if stated.deadline is some(deadline) {
-      verdict: Text = if schedule.lateness(task) is some(late) {
-        "MISSED by {clock.elapsed_text(late)}"
-      } else {
-        "met"
-      }
-
-      row.push("{clock.end_text(deadline)} {verdict}")
-    }
-
-    rows.push(row)
-  }
-
+  for task in schedule.tasks_by_start() { rows.push(task_row(schedule, task, finishes[task])) }
   unicode.format_table(rows, [:left, :left, :right])
+}
+
+fn task_row(schedule: Schedule, task: Size, finish: Finish) -> List<Text> {
+  stated = schedule.project.tasks[task]
+  who = if stated.person() is some(person) { schedule.project.people[person].name[..] } else { "" }
+  (effort, start) = effort_and_start(schedule, task)
+  [stated.name, who, effort, start, finish.text(), deadline_cell(schedule, task)]
+}
+
+fn effort_and_start(schedule: Schedule, task: Size) -> (Text, Text) {
+  if schedule.is_done(task) { return ("done", "") }
+  work = schedule.project.tasks[task].work else return ("", "")  // It's a milestone.
+  hours = clock.hours_text(work.effort)
+  start = clock.start_text(schedule.placement(task).start)
+  if work.has_begun { ("{hours} left", start) } else { (hours, start) }
+}
+
+fn deadline_cell(schedule: Schedule, task: Size) -> Text {
+  deadline = schedule.project.tasks[task].deadline else return ""
+  late = schedule.lateness(task) else return "{clock.end_text(deadline)} met"
+  "{clock.end_text(deadline)} MISSED by {clock.elapsed_text(late)}"
 }

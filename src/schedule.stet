@@ -4,7 +4,8 @@ part proofs/schedule
 
 import ./agenda { Agenda, Booking, Span, covers, is_taken }
 import ./calendar { Stated, minute_step, minutes_in_order }
-import ./clock { Day, Minutes, Time }
+import ./clock { Minutes, Time }
+import ./finish { Finish }
 import ./project { OutOfTime, Project, Ready, Task, Work }
 
 pub data Placement {
@@ -419,19 +420,16 @@ pub fn Schedule.last_task(self) -> Size {
     else panic("a project has at least one task")
 }
 
-pub fn Schedule.finish(self) -> Time {
-  claim every placement in @placements { placement is some(placed) and placed.finish <= result }
-  claim any placement in @placements { placement is some(placed) and placed.finish == result }
-
-  @placement(@last_task()).finish
+// Returns each task's finish.
+pub fn Schedule.finishes(self) -> List<Finish> {
+  finish.of_tasks(@project, @tasks().map(task => @placement(task).finish))
 }
 
-pub fn Schedule.finish_days(self) -> List<Day> {
-  @project.finish_days(@tasks().map(task => @placement(task).finish))
-}
+pub fn Schedule.finish(self) -> Finish {
+  claim every placement in @placements { placement is some(placed) and placed.finish <= result.at }
+  claim any placement in @placements { placement is some(placed) and placed.finish == result.at }
 
-pub fn Schedule.finish_day(self) -> Day {
-  @finish_days().max() else panic("a project has at least one task")
+  finish.latest(@finishes())
 }
 
 // Returns how long after its deadline a task finishes, or none if it isn't late.
