@@ -1,11 +1,8 @@
 // Chooses the order in which tasks get their pick of people's time. Those that come later are the
 // ones that are delayed or split.
-part proofs/leveling
-
 import graph
-import ./agenda { Span }
-import ./calendar { minutes_in_order }
 import ./clock { Time }
+import ./draft
 import ./finish { Finish }
 import ./precedence { Precedence }
 import ./project { OutOfTime, Project }
@@ -30,16 +27,6 @@ pub data Leveled {
 // Every rule ran out of time, the first of them at this task. Another order might not.
 pub data NoneFound { task: Size }
 
-// Whether a schedule has a place for all of a project's tasks. They may have come in any order.
-spec fn is_schedule_of(schedule: Schedule, project: Project) -> Bool {
-  identical(schedule.project, project)
-    and every placement in schedule.placements { placement is not none }
-}
-
-spec fn is_impossible(project: Project) -> Bool {
-  every schedule: Schedule { not is_schedule_of(schedule, project) }
-}
-
 // Tries each rule, and keeps the first schedule that no other one beats.
 pub fn level(project: Project) -> Leveled {
   // A schedule's rules are about its own project, so that has to be the one that was stated.
@@ -48,10 +35,10 @@ pub fn level(project: Project) -> Leveled {
   claim if succeeds { urgent.goes_first(result.schedule, project.urgency()) }
 
   // Only the draft can show that there's no schedule at all.
-  claim if fails OutOfTime(_) { is_impossible(project) }
+  claim if fails OutOfTime(_) { draft.is_impossible(project) }
 
   order = project.dependency_order()
-  draft_finish = finish.latest(finish.of_tasks(project, draft_finishes(project, order)))
+  draft_finish = draft.finish_of(project)
   is_urgent = project.urgency()
   var best: Leveled? = none, first_failure: NoneFound? = none
   for rule in Rule.all {
@@ -83,38 +70,6 @@ fn harm(schedule: Schedule) -> (Int, Int, Int) {
   lateness = schedule.late_tasks().filter_map(task => schedule.lateness(task))
   last = schedule.placement(schedule.last_task())
   (lateness.size, lateness.sum(minutes => Int(minutes)), last.finish)
-}
-
-fn draft_finishes(project: Project, order: [Size]) -> List<Time> {
-  claim if fails { is_impossible(project) }
-
-  var finishes = List<Time>.filled(project.tasks.size, project.start)
-  for task in order {
-    invariant every schedule: Schedule {
-      if is_schedule_of(schedule, project) { is_no_sooner(schedule, finishes) }
-    }
-
-    ready =
-      project.ready(task, project.tasks[task].prerequisites.map(before => finishes[before.task]))
-
-    finishes[task] = project.tasks[task].done?.at else ready.at
-    work = project.tasks[task].work else continue
-    calendar = project.people[work.person].calendar
-    last_minute = calendar.worked_before(ready.at) + work.effort - 1
-    prove every schedule: Schedule {
-      if is_schedule_of(schedule, project) {
-        schedule.placements[task] is some(placed) and every at: Time {
-          if placed.finish <= at { last_minute < calendar.stated.minutes_before(at) }
-        }
-      }
-    } by {
-      needs_its_effort(schedule, task, ready.at)
-    }
-
-    finishes[task] = (calendar.time_of(last_minute) else fail OutOfTime { task }) + 1
-  }
-
-  finishes
 }
 
 // Returns the latest that each task could finish, if nobody were busy, for every deadline to be met

@@ -1,5 +1,5 @@
 // Why no schedule finishes a task sooner than the draft does, in which nobody is ever busy.
-part of leveling
+part of draft
 
 spec fn is_no_sooner(schedule: Schedule, finishes: [Time]) -> Bool {
   finishes.size == schedule.placements.size and every task in 0..finishes.size {
