@@ -64,7 +64,7 @@ test "giving way is undone if it puts off the finish" {
     task d;who bob;effort 24h;after b
     task e;who bob;effort 40h;after a
     """))
-  expect leveled.rule == :first_pass
+  expect leveled.order == :first_pass
   expect times(leveled.schedule)[3..]
     == ["d Thu 14 09:00 to Mon 18 17:00", "e Thu 07 09:00 to Wed 13 17:00"]
 }
@@ -81,13 +81,13 @@ test "a deadline may be long past" {
     == "a Tue 05 09:00 to Tue 05 17:00"
 }
 
-test "least room first is kept when another rule would only do as well" {
+test "least room first is kept when another order would only do as well" {
   leveled = level(project_of("""
     task quick;who ann;effort 1h;deadline 2027-01-06
     task long;who ann;effort 20h;deadline 2027-01-07
     task other;who bob;effort 40h
     """))
-  expect leveled.rule == :least_room
+  expect leveled.order == :least_room
   expect times(leveled.schedule)[0] == "quick Wed 06 13:00 to Wed 06 14:00"
 }
 
@@ -97,7 +97,7 @@ test "a short task isn't put behind a long one that would use up its room" {
     task brief;who ann;effort 1h
     task follow-up;who bob;effort 32h;after brief
     """))
-  expect leveled.rule == :soonest_due
+  expect leveled.order == :soonest_due
   expect times(leveled.schedule)[0] == "long Mon 04 10:00 to Mon 11 10:00"
 }
 
@@ -107,7 +107,7 @@ test "a deadline counts for more than the finish date" {
     task b;who bob;effort 40h;after a
     task promised;who ann;effort 8h;deadline 2027-01-05 12:00
     """))
-  expect leveled.rule == :deadlines_first and leveled.schedule.late_tasks() == []
+  expect leveled.order == :deadlines_first and leveled.schedule.late_tasks() == []
 }
 
 test "fewer missed deadlines count for more than less lateness" {
@@ -120,14 +120,14 @@ test "fewer missed deadlines count for more than less lateness" {
   expect leveled.schedule.late_tasks() == [1] and leveled.schedule.lateness(1) == 18 * 60
 }
 
-test "a project is refused only if no rule can finish it" {
+test "a project is refused only if no order can finish it" {
   tasks = """
     off 2027-01-06..9999-12-31
     task fixed;who ann;effort 4h;not-before 2027-01-04 15:00
     task wait;who bob;effort 24h;after fixed
     task whole;who ann;effort 8h;deadline 2027-01-05 10:00
     """
-  expect level(project_of(tasks)).rule == :soonest_due
+  expect level(project_of(tasks)).order == :soonest_due
   expect level(project_of("{tasks};task more;who ann;effort 5h")) fails NoneFound { .. }
 }
 
@@ -248,7 +248,7 @@ test "if everything is urgent, the bookings are as if nothing were" (plan: Plan)
 test "room, ties and the choice among the orders agree with a plain model" (plan: Plan) {
   leveled = plan.leveled()
   expected = model.level(plan)
-  expect leveled.rule.name == expected.order.name
+  expect leveled.order.name == expected.order.name
   expect plan.minute(leveled.draft_finish.at) == expected.draft_finish
   for task, placed in expected.tasks {
     expect leveled.schedule.placement(task).turn == placed.turn
@@ -272,7 +272,7 @@ fn rightly_ahead(plan: Plan, rooms: [Int], task: Int) -> Set<Int> {
 
 test "a task waits for one with more room only if that one has to go first" (plan: Plan) {
   leveled = plan.leveled()
-  if leveled.rule is not :least_room { return }  // The summary says so.
+  if leveled.order is not :least_room { return }  // The summary says so.
   schedule = leveled.schedule
   ready = List.filled_by(plan.size(), task => plan.minute(schedule.placement(task).ready.at))
   rooms = model.rooms(plan, ready)

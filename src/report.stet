@@ -5,6 +5,7 @@ import ./clock
 import ./explanation
 import ./finish { Finish }
 import ./leveling { Leveled }
+import ./ranking { Order }
 import ./schedule { Schedule }
 
 pub fn full(leveled: Leveled, chart_width: chart.Width) -> Text {
@@ -46,7 +47,7 @@ fn summary(leveled: Leveled) -> Text {
 
   urgent = schedule.remaining_marked_urgent()
   if not urgent.is_empty() { text.add("Urgent: {names(schedule, urgent)}.\n") }
-  if rule_note(leveled.rule) is some(note) { text.add("{note}\n") }
+  if order_note(leveled.order) is some(note) { text.add("{note}\n") }
   late = schedule.late_tasks()
   if not late.is_empty() {
     text.add("Misses {late.size.with_noun("deadline", "deadlines")}: {names(schedule, late)}.\n")
@@ -59,7 +60,7 @@ fn names(schedule: Schedule, tasks: [Size]) -> Text {
   tasks.map(task => schedule.project.tasks[task].name[..]).join(", ")
 }
 
-table rule_note(rule: leveling.Rule) -> Str? {
+table order_note(order: Order) -> Str? {
   :least_room      => none
   :first_pass      => "Some tasks went ahead of tighter ones, which did better than least room first."
   :soonest_due     => "Tasks that are due soonest went first, which did better than least room first."
