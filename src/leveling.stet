@@ -43,8 +43,7 @@ fn in_best_order(project: Project, draft_finish: Finish) -> Leveled {
   claim if succeeds { identical(result.schedule.project, project) }
 
   var best: Leveled? = none, first_failure: NoneFound? = none
-  for order in Order.all {
-    ranking = Ranking.new(project, order, draft_finish.at)
+  for ranking in ranking.for_each_order(project, draft_finish.at) {
     schedule = follow(project, ranking) catch OutOfTime { task } {
       // Someone who leaves for good may still get through their tasks in another order.
       first_failure = first_failure else NoneFound { task }
@@ -54,7 +53,7 @@ fn in_best_order(project: Project, draft_finish: Finish) -> Leveled {
     if best is some(so_far) and harm(so_far.schedule) <= harm(schedule) { continue }
 
     // allow(slow-guard): one look at each task is little beside placing them all.
-    best = Leveled { schedule, order, draft_finish }
+    best = Leveled { schedule, order: ranking.order, draft_finish }
   }
 
   best else fail (first_failure else panic("each order gives a schedule or a failure"))

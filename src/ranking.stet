@@ -18,10 +18,20 @@ type Tier =
 // An order, and what it has to know about each of a project's tasks.
 pub type Ranking { pub readonly order: Order, tiers: List<Tier>, due: List<Time> }
 
-// `draft_finish` is when the project would finish if people could be overbooked.
-pub fn Ranking.new(project: Project, order: Order, draft_finish: Time) -> Ranking {
-  horizon = if order is :deadlines_first { clock.end_of_time } else { draft_finish }
-  Ranking { order, tiers: tiers_of(project), due: due_times(project, horizon) }
+// Returns a ranking for each order. `draft_finish` is when the project would finish if people could
+// be overbooked.
+pub fn for_each_order(project: Project, draft_finish: Time) -> List<Ranking> {
+  tiers = tiers_of(project)
+  prerequisites_first = project.dependency_order()
+  for_finish = due_times(project, prerequisites_first, draft_finish)
+  for_deadlines = due_times(project, prerequisites_first, clock.end_of_time)
+  Order.all.map(order => {
+    Ranking {
+      order,
+      tiers,
+      due: if order is :deadlines_first { for_deadlines } else { for_finish },
+    }
+  })
 }
 
 pub fn Ranking.may_go_ahead(self, task: Size, other: Size) -> Bool {
@@ -59,9 +69,9 @@ fn tiers_of(project: Project) -> List<Tier> {
 
 // Returns the latest that each task could finish, if nobody were busy, for every deadline to be met
 // and for the project to finish by `horizon`. Where even day 0 would be too late, it's day 0.
-fn due_times(project: Project, horizon: Time) -> List<Time> {
+fn due_times(project: Project, prerequisites_first: [Size], horizon: Time) -> List<Time> {
   var due: List<Time> = project.tasks.map(task => min(task.deadline else horizon, horizon))
-  for task in reverse project.dependency_order() {
+  for task in reverse prerequisites_first {
     start = latest_start(project, task, due[task])
     for before in project.tasks[task].prerequisites {
       due[before.task] = min(due[before.task], max(start - before.lag, 0))
