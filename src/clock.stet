@@ -1,5 +1,5 @@
-// Days, times and lengths of time, as the project file and the report write them. Everyone is on
-// one clock, which has no zones and no summer time, so every day has 24 hours.
+// Days and times, as the project file and the report write them, and lengths as the report does.
+// Everyone is on one clock, which has no zones and no summer time, so every day has 24 hours.
 import time
 
 pub const minutes_per_day = 1440
@@ -55,25 +55,6 @@ pub fn parse_minute_of_day(text: Str) -> MinuteOfDay? {
   minute = try minute_text.parse_digits(10)
   if hour > 24 or minute > 59 or minute_text.size != 2 { return none }
   MinuteOfDay.of(hour * 60 + minute)
-}
-
-type Amount = Decimal(2)
-
-// Reads a length such as 90m, 1.5h, 1h30m or 2d, where a day is 24 hours. It has to come to a whole
-// number of minutes, since rounding would change a task's effort.
-pub fn parse_minutes(text: Str) -> Minutes? {
-  if text.is_empty() { return none }
-  var rest = text, total: Minutes = 0
-  for (unit, unit_minutes) in [(u8('d'), minutes_per_day), (u8('h'), 60), (u8('m'), 1)] {
-    at = rest.find(unit) else continue
-    if not rest[0].is_digit() { return none }
-    hundredths = try (try Amount.read(rest[..at])).units.checked_mul(unit_minutes)
-    if hundredths % 100 != 0 { return none }
-    total = try Minutes.of(total + hundredths / 100)
-    rest = rest[at + 1..]
-  }
-
-  if rest.is_empty() { total } else { none }
 }
 
 pub fn date(day: Day) -> time.Date { time.Date.from_day_number(day - days_before_1970) }

@@ -23,31 +23,3 @@ test "a time of day has to be on the clock" {
     each("24:01", "9:60", "9:5", "9", ":30", "-1:00", "99999999999999999:00")
   ) is none
 }
-
-test "a length can be written in several ways" {
-  expect parse_minutes(each("90m", "1.5h", "1h30m", "0d1.50h")) == 90
-}
-
-test "a length is never rounded or guessed" {
-  expect parse_minutes(
-    each(
-      "",
-      "8",
-      "h",
-      "0.01h",
-      "1.5m",
-      "-1h",
-      "+1h",
-      "1h-5m",
-      "30m1h",
-      "1h1h",
-      "3652426d",
-      "90000000000000000d",
-    )
-  ) is none
-}
-
-test "a length reads back" (length: Minutes) {
-  expect parse_minutes(hours_text(length)) == length
-  expect parse_minutes(elapsed_text(length)) == length
-}

@@ -1,7 +1,8 @@
 // One line of a project file: a keyword, and the values after it.
 import unicode
 import ./calendar { Absence, Hours, Shift }
-import ./clock { Day, Time, Weekday }
+import ./clock { Day, Minutes, Time, Weekday }
+import ./length
 
 // What's wrong with a project file, and where.
 pub data Mistake { line_number: Int?, message: Text }
@@ -138,14 +139,20 @@ fn parse_shift(word: Str) -> (clock.MinuteOfDay, clock.MinuteOfDay)? {
   (try clock.parse_minute_of_day(from), try clock.parse_minute_of_day(try to))
 }
 
-const digits = ascii_set("0123456789")
+pub fn Line.lag(self, word: Str) -> Minutes {
+  length.parse_elapsed(word) catch problem { fail @bad_length(problem, word) }
+}
 
-pub fn Line.minutes(self, word: Str) -> clock.Minutes {
-  // Zeros count too, since 1.500h may mean fifteen hundred.
-  if word.split('.').list()[1..].any(fraction => fraction.bytes.skip(0, digits) > 2) {
-    fail @expected("a length with at most two decimal places", word)
+// Reads the line's one word as working time, which may be zero.
+pub fn Line.working_time(self) -> Minutes {
+  word = @only_word("a length such as 8h")
+  length.parse_work(word) catch problem { fail @bad_length(problem, word) }
+}
+
+fn Line.bad_length(self, problem: length.Problem, word: Str) -> Mistake {
+  match problem {
+    :too_many_places => @expected("a length with at most two decimal places", word)
+    :not_whole_minutes => @expected("a length in whole minutes, such as 7.5h or 1h30m", word)
+    :work_in_days => @mistake("give effort in hours, since working days differ in length")
   }
-
-  clock.parse_minutes(word)
-    else fail @expected("a length in whole minutes, such as 7.5h or 1h30m", word)
 }

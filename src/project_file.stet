@@ -182,17 +182,13 @@ fn parse_flag(section: Section, keyword: Str) -> Bool {
 }
 
 fn parse_effort(line: Line) -> Effort {
-  text = line.only_word("a length such as 8h")
-  minutes = line.minutes(text)
-  if text.has('d') {
-    fail line.mistake("give effort in hours, since working days differ in length")
-  }
+  Effort.of(line.working_time())
+    else fail line.mistake("a task needs some effort, or else make it a milestone")
+}
 
-  if minutes == 0 and line.keyword == "left" {
-    fail line.mistake("a begun task needs some work left, or else say when it was done")
-  }
-
-  Effort.of(minutes) else fail line.mistake("a task needs some effort, or else make it a milestone")
+fn parse_left(line: Line) -> Effort {
+  Effort.of(line.working_time())
+    else fail line.mistake("a begun task needs some work left, or else say when it was done")
 }
 
 type Progress = done(Time) | left(Effort)
@@ -208,7 +204,7 @@ fn parse_progress(section: Section, today: Time?) -> Progress? {
     fail line.mistake("'{section.name}' can't have both 'done' and 'left'")
   }
 
-  if line.keyword == "left" { return :left(parse_effort(line)) }
+  if line.keyword == "left" { return :left(parse_left(line)) }
   at = line.time(clock.minutes_per_day)
   if at > now {
     fail line.mistake(
@@ -226,7 +222,7 @@ fn parse_prerequisites(line: Line, tasks: Names) -> List<Prerequisite> {
   for word in line.words {
     if word.strip_prefix("+") is some(lag) {
       if not can_have_lag { fail line.mistake("{word} has to follow the name of a task") }
-      prerequisites[prerequisites.size - 1].lag = line.minutes(lag)
+      prerequisites[prerequisites.size - 1].lag = line.lag(lag)
       can_have_lag = false
     } else {
       task = tasks.get(word) else fail line.mistake("there's no task named '{word}'")
