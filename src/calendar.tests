@@ -1,9 +1,7 @@
+import ./samples { at, day }
+
 const office: Hours = [Shift { from: 9 * 60, to: 12 * 60 }, Shift { from: 13 * 60, to: 17 * 60 }]
 const office_week: Week = [office, office, office, office, office, [], []]
-
-fn day(text: Str) -> Day { clock.parse_day(text) else panic("that's a date") }
-
-fn at(date: Str, hour: Int) -> Time { clock.start_of(day(date)) + hour * 60 }
 
 test "work goes on after lunch, a weekend and a leave" {
   leave = Absence { first: day("2027-01-11"), last: day("2027-01-12"), reason: "" }

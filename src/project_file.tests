@@ -1,6 +1,4 @@
-fn at(date: Str, hour: Int) -> Int {
-  clock.start_of(clock.parse_day(date) else panic("that's a date")) + hour * 60
-}
+import ./samples { at, file_of, mistake_in }
 
 const sample = """
   project Garden shed
@@ -59,44 +57,43 @@ test "each person has their own hours, and everyone has the holidays" {
 }
 
 // Adds lines from line 6 on, with a ; between them, to a valid file that ends inside task a.
-fn mistake_in(lines: Str) -> Text {
-  text = "start 2027-01-04;person ann;task a;who ann;effort 1h;{lines}".replace(";", "\n")
-  _ = parse(text) catch mistake { return "{mistake.line_number else 0}: {mistake.message}" }
-  "no mistake"
+fn mistake_after_task(lines: Str) -> Text {
+  mistake_in("start 2027-01-04;person ann;task a;who ann;effort 1h;{lines}")
 }
 
 test "a mistake is reported with its line" {
-  expect mistake_in("") == "no mistake"
-  expect mistake_in("effort 2h") == "6: 'effort' was already given on line 5"
-  expect mistake_in("milestone a") == "6: 'a' is already defined on line 3"
-  expect mistake_in("person ann") == "6: 'ann' is already defined on line 2"
-  expect mistake_in("task write docs") == "6: 'task' takes one word: a name"
-  expect mistake_in("milestone +1") == "6: a task's name can't begin with +"
-  expect mistake_in("task b") == "6: 'b' needs a 'who' line"
-  expect mistake_in("task b;who ann") == "6: 'b' needs an 'effort' line"
-  expect mistake_in("task b;who bob") == "7: there's no person named 'bob'"
-  expect mistake_in("task b;who ann;effort 2d")
+  expect mistake_after_task("") == "no mistake"
+  expect mistake_after_task("effort 2h") == "6: 'effort' was already given on line 5"
+  expect mistake_after_task("milestone a") == "6: 'a' is already defined on line 3"
+  expect mistake_after_task("person ann") == "6: 'ann' is already defined on line 2"
+  expect mistake_after_task("task write docs") == "6: 'task' takes one word: a name"
+  expect mistake_after_task("milestone +1") == "6: a task's name can't begin with +"
+  expect mistake_after_task("task b") == "6: 'b' needs a 'who' line"
+  expect mistake_after_task("task b;who ann") == "6: 'b' needs an 'effort' line"
+  expect mistake_after_task("task b;who bob") == "7: there's no person named 'bob'"
+  expect mistake_after_task("task b;who ann;effort 2d")
     == "8: give effort in hours, since working days differ in length"
-  expect mistake_in("task b;who ann;effort 0h")
+  expect mistake_after_task("task b;who ann;effort 0h")
     == "8: a task needs some effort, or else make it a milestone"
-  expect mistake_in("interruptible no") == "6: 'interruptible' takes nothing after it"
-  expect mistake_in("after b") == "6: there's no task named 'b'"
-  expect mistake_in("after") == "6: 'after' needs the name of a task"
-  expect mistake_in("milestone m;after a +1d +2d") == "7: +2d has to follow the name of a task"
-  expect mistake_in("milestone m;who ann")
+  expect mistake_after_task("interruptible no") == "6: 'interruptible' takes nothing after it"
+  expect mistake_after_task("after b") == "6: there's no task named 'b'"
+  expect mistake_after_task("after") == "6: 'after' needs the name of a task"
+  expect mistake_after_task("milestone m;after a +1d +2d")
+    == "7: +2d has to follow the name of a task"
+  expect mistake_after_task("milestone m;who ann")
     == "7: 'who' means nothing for a milestone, where the choices are: not-before, deadline, urgent, after"
-  expect mistake_in("person bob;works mon-fri 9:00-17:00;works fri 9:00-12:00")
+  expect mistake_after_task("person bob;works mon-fri 9:00-17:00;works fri 9:00-12:00")
     == "8: bob already has hours for Fri"
-  expect mistake_in("person bob;on 2027-01-09 9:00-17:00;on 2027-01-09 9:00-12:00")
+  expect mistake_after_task("person bob;on 2027-01-09 9:00-17:00;on 2027-01-09 9:00-12:00")
     == "8: bob already has hours for 2027-01-09"
 }
 
 test "a date, hours or a length that can't be read is refused, and never skipped" {
-  expect mistake_in("person bob;off 2027-02-30")
+  expect mistake_after_task("person bob;off 2027-02-30")
     == "7: expected a date such as 2027-01-04, but found '2027-02-30'"
-  expect mistake_in("person bob;on 2027-01-09") == "7: 'on' needs hours such as 9:00-17:00"
-  expect mistake_in("not-before") == "6: 'not-before' needs a date"
-  expect mistake_in("milestone m;after a +2")
+  expect mistake_after_task("person bob;on 2027-01-09") == "7: 'on' needs hours such as 9:00-17:00"
+  expect mistake_after_task("not-before") == "6: 'not-before' needs a date"
+  expect mistake_after_task("milestone m;after a +2")
     == "7: expected a length in whole minutes, such as 7.5h or 1h30m, but found '2'"
 }
 
@@ -125,7 +122,7 @@ test "a length is accepted just when it has at most two decimal places, wherever
   )
 
   top = "start 2027-01-04;today 2027-01-05;person ann;milestone m;task a;who ann"
-  text = "{top};{lines}".replace(";", "\n")
+  text = file_of("{top};{lines}")
   if places <= 2 {
     _ = parse(text)
   } else {
@@ -146,29 +143,31 @@ test "today comes once, at the top, and isn't before the start" {
     ..,
   }
 
-  expect mistake_in("today 2027-01-05").starts_with("6: 'today' means nothing for a task")
+  expect mistake_after_task("today 2027-01-05").starts_with("6: 'today' means nothing for a task")
 }
 
 test "progress needs a today, and a milestone takes none" {
-  expect mistake_in("done 2027-01-05") == "6: 'done' needs a 'today' line at the top"
-  expect mistake_in("left 1h") == "6: 'left' needs a 'today' line at the top"
-  expect mistake_in("milestone m;left 1h").starts_with("7: 'left' means nothing for a milestone")
-  expect mistake_in("milestone m;done 2027-01-05")
+  expect mistake_after_task("done 2027-01-05") == "6: 'done' needs a 'today' line at the top"
+  expect mistake_after_task("left 1h") == "6: 'left' needs a 'today' line at the top"
+  expect mistake_after_task("milestone m;left 1h")
+    .starts_with("7: 'left' means nothing for a milestone")
+  expect mistake_after_task("milestone m;done 2027-01-05")
     .starts_with("7: 'done' means nothing for a milestone")
 }
 
 test "urgent comes once, by itself, under a task or a milestone" {
-  expect mistake_in("urgent;milestone m;urgent") == "no mistake"
-  expect mistake_in("urgent 1") == "6: 'urgent' takes nothing after it"
-  expect mistake_in("milestone m;urgent a") == "7: 'urgent' takes nothing after it"
-  expect mistake_in("urgent;urgent") == "7: 'urgent' was already given on line 6"
-  expect mistake_in("person bob;urgent").starts_with("7: 'urgent' means nothing for a person")
+  expect mistake_after_task("urgent;milestone m;urgent") == "no mistake"
+  expect mistake_after_task("urgent 1") == "6: 'urgent' takes nothing after it"
+  expect mistake_after_task("milestone m;urgent a") == "7: 'urgent' takes nothing after it"
+  expect mistake_after_task("urgent;urgent") == "7: 'urgent' was already given on line 6"
+  expect mistake_after_task("person bob;urgent")
+    .starts_with("7: 'urgent' means nothing for a person")
   expect parse("start 2027-01-04\nurgent\nmilestone m") fails Mistake { line_number: some(2), .. }
 }
 
 test "a cycle is spelled out" {
-  expect mistake_in("after a") == "3: these tasks wait for each other: a after a"
-  expect mistake_in("after b;milestone b;after c;milestone c;after b")
+  expect mistake_after_task("after a") == "3: these tasks wait for each other: a after a"
+  expect mistake_after_task("after b;milestone b;after c;milestone c;after b")
     == "7: these tasks wait for each other: b after c after b"
 }
 

@@ -1,4 +1,3 @@
-import ./project_file
 import ./samples { in_file_order }
 
 test "only work that isn't urgent has to come after an urgent task" {
@@ -10,13 +9,9 @@ test "only work that isn't urgent has to come after an urgent task" {
 
 test "begun work may come before an urgent task only if it can't be split" {
   flag = each("", "interruptible")
-  project = project_file.parse(
-    """
-      start 2027-01-04;today 2027-01-05;person ann
-      task begun;who ann;effort 2h;left 1h;{flag}
-      task hotfix;who ann;effort 1h
-      """.replace(";", "\n")
+  schedule = in_file_order(
+    "task begun;who ann;effort 2h;left 1h;{flag};task hotfix;who ann;effort 1h",
+    top: "today 2027-01-05",
   )
-  schedule = Schedule.new(project).with_placed(0).with_placed(1)
   expect is_placed_first(schedule, [false, true]) == flag.is_empty()
 }
