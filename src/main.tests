@@ -1,5 +1,6 @@
 // These tests run the real main on a simulated machine.
 import server/scenarios { CommandResult, run_command, start_command }
+import ./samples { file_of, short }
 
 const relaunch: [u8] = embed "../examples/relaunch.plan"
 const relaunch_report: [u8] = embed "../examples/relaunch.out"
@@ -8,7 +9,17 @@ fn with_tool(scene: fn()) {
   scenarios.run(main, autostart: false, files: [("relaunch.plan", relaunch.utf8_lossy())], scene)
 }
 
-const one_task = "start 2027-01-04\nperson ann\ntask a\nwho ann\neffort 9h\n"
+// Runs the command on lines that have a ; between them.
+fn run_on(options: Str, lines: Str) -> CommandResult { run_command(options, input: file_of(lines)) }
+
+// Returns what a run that has to exit with 0 prints, with its dates shortened.
+fn short_output(options: Str, lines: Str) -> Text {
+  result = run_on(options, lines)
+  expect result.exit_code == 0 and result.stderr == ""
+  short(result.stdout)
+}
+
+const one_task = "start 2027-01-04;person ann;task a;who ann;effort 9h"
 
 fn refusal(message: Str) -> CommandResult {
   CommandResult { exit_code: 2, stderr: "level: {message}\n" }
@@ -24,7 +35,7 @@ test "a project comes from a file or from standard input" with scenarios {
 
 test "a missed deadline is reported, with the schedule and exit code 1" with scenarios {
   with_tool(() => {
-    result = run_command("", input: "{one_task}deadline 2027-01-04")
+    result = run_on("", "{one_task};deadline 2027-01-04")
     expect result.exit_code == 1 and result.stderr == ""
     expect result.stdout.contains("Misses 1 deadline: a.\n")
     expect result.stdout.contains("Tue 2027-01-05 10:00  Mon 2027-01-04 24:00 MISSED by 10h\n")
@@ -35,19 +46,17 @@ test "bad input gets a message and exit code 2" with scenarios {
   with_tool(() => {
     expect run_command("relaunch.plan --width 0").exit_code == 2
     expect run_command("x") == refusal("\"x\": no such file or folder")
-    expect run_command("", input: "{one_task}after b")
-      == refusal("line 6: there's no task named 'b'")
-    expect run_command("", input: "{one_task}urgent 1")
-      == refusal("line 6: 'urgent' takes nothing after it")
-    expect run_command("", input: "start 2027-01-04") == refusal("the file needs at least one task")
-    expect run_command("", input: "{one_task}not-before 9999-12-31")
+    expect run_on("", "{one_task};after b") == refusal("line 6: there's no task named 'b'")
+    expect run_on("", "{one_task};urgent 1") == refusal("line 6: 'urgent' takes nothing after it")
+    expect run_on("", "start 2027-01-04") == refusal("the file needs at least one task")
+    expect run_on("", "{one_task};not-before 9999-12-31")
       == refusal("'a' can't be finished by the end of the year 9999")
   })
 }
 
 test "--why traces any task" with scenarios {
   with_tool(() => {
-    expect run_command("relaunch.plan --why review").stdout.replace("2027-01-", "") == """
+    expect short(run_command("relaunch.plan --why review").stdout) == """
       Why review finishes Thu 14 11:00, latest first
         review (bob)
           Wed 13 13:00 to Thu 14 11:00  gets 6h of work
@@ -66,16 +75,9 @@ test "--why traces any task" with scenarios {
   })
 }
 
-// Runs the command on lines that have a ; between them, and shortens the dates that it prints.
-fn run_on(options: Str, lines: Str) -> Text {
-  result = run_command(options, input: lines.replace(";", "\n"))
-  expect result.exit_code == 0 and result.stderr == ""
-  result.stdout.replace("2027-01-", "")
-}
-
 test "time that's lost on a short day in a holiday is put down to the holiday" with scenarios {
   with_tool(() => {
-    expect run_on(
+    expect short_output(
       "--why build",
       """
         start 2027-01-04;holiday 2027-01-06 Epiphany
@@ -95,7 +97,7 @@ test "time that's lost on a short day in a holiday is put down to the holiday" w
 
 test "a leave is named once, and a short day outside it is still special hours" with scenarios {
   with_tool(() => {
-    expect run_on(
+    expect short_output(
       "",
       """
         start 2027-01-04
@@ -133,7 +135,7 @@ test "a leave is named once, and a short day outside it is still special hours" 
 
 test "a short day in two absences is put down to the one that began first" with scenarios {
   with_tool(() => {
-    expect run_on(
+    expect short_output(
       "--why fix",
       """
         start 2027-01-06;holiday 2027-01-06 Epiphany
@@ -153,7 +155,7 @@ test "a short day in two absences is put down to the one that began first" with 
 
 test "a holiday that's worked is named only where time was lost" with scenarios {
   with_tool(() => {
-    expect run_on(
+    expect short_output(
       "--why fix",
       """
         start 2027-01-06;holiday 2027-01-06 Epiphany
@@ -168,7 +170,7 @@ test "a holiday that's worked is named only where time was lost" with scenarios 
           goes back to the start of the project
 
       """
-    expect run_on(
+    expect short_output(
       "--why build",
       """
         start 2027-01-04;holiday 2027-01-05 fair
@@ -194,26 +196,26 @@ fn contract_ends(icons: Str) -> Text {
     task icons;who bob;{icons}
     task logo;who bob;effort 8h;after brief
     task site;who ann;effort 16h;after logo
-    """.replace(";", "\n")
+    """
 }
 
 test "a project that only the orders can't fit isn't called impossible" with scenarios {
   with_tool(() => {
-    expect run_command(each("", "--daily", "--why site"), input: contract_ends("effort 16h"))
+    expect run_on(each("", "--daily", "--why site"), contract_ends("effort 16h"))
       == refusal("found no schedule with time for icons (bob), though one may exist")
   })
 }
 
 test "a task that wouldn't fit even by itself can't be finished" with scenarios {
   with_tool(() => {
-    expect run_command("", input: contract_ends("effort 25h"))
+    expect run_on("", contract_ends("effort 25h"))
       == refusal("'icons' can't be finished by the end of the year 9999")
   })
 }
 
 test "a deadline can lead to a schedule where none was found" with scenarios {
   with_tool(() => {
-    expect run_on("--daily", contract_ends("effort 16h;deadline 2027-01-06")) == """
+    expect short_output("--daily", contract_ends("effort 16h;deadline 2027-01-06")) == """
       ann
         Mon 04  4h of 8h  09:00-13:00 brief
         Thu 07  8h of 8h  09:00-17:00 site
@@ -229,22 +231,22 @@ test "a deadline can lead to a schedule where none was found" with scenarios {
 
 test "it may be a milestone that no order has time for" with scenarios {
   with_tool(() => {
-    input = """
+    lines = """
       start 9999-12-30;person ann
       task a;who ann;effort 8h
       task b;who ann;effort 8h
       milestone dry;after a +1d, b +1d
-      """.replace(";", "\n")
-    expect run_command("", input)
+      """
+    expect run_on("", lines)
       == refusal("found no schedule with time for dry (milestone), though one may exist")
-    expect run_command("", input: input.replace("+1d", "+2d"))
+    expect run_on("", lines.replace("+1d", "+2d"))
       == refusal("'dry' can't be finished by the end of the year 9999")
   })
 }
 
 test "--daily lists the bookings in place of the report" with scenarios {
   with_tool(() => {
-    expect run_command("--daily", input: one_task).stdout == """
+    expect run_on("--daily", one_task).stdout == """
       ann
         Mon 2027-01-04  8h of 8h  09:00-17:00 a
         Tue 2027-01-05  1h of 8h  09:00-10:00 a
@@ -262,10 +264,10 @@ test "a replan books from today, though a milestone may fall before it" with sce
       milestone arrives;after order +25h1m
       task jig;who ann;effort 1h;after order
       """
-    expect run_on("--daily", lines) == "ann\n  Wed 06  1h of 8h  13:00-14:00 jig\n"
-    expect run_on("--why order", lines) == "order was done Tue 05 12:00.\n"
-    expect run_on("--why call", lines) == "call was done Wed 06 13:00.\n"
-    expect run_on("--why arrives", lines) == """
+    expect short_output("--daily", lines) == "ann\n  Wed 06  1h of 8h  13:00-14:00 jig\n"
+    expect short_output("--why order", lines) == "order was done Tue 05 12:00.\n"
+    expect short_output("--why call", lines) == "call was done Wed 06 13:00.\n"
+    expect short_output("--why arrives", lines) == """
       Why arrives finishes Wed 06 13:01, latest first
         arrives (milestone)
           Wed 06 13:00 to Wed 06 13:01  waits out the 1d1h1m lag after order
@@ -282,18 +284,19 @@ test "the work that's left may add up to more than the calendar holds" with scen
       person ann;works mon-sun 0:00-24:00;person bob;works mon-sun 0:00-24:00
       task a;who ann;effort 60000000h;task b;who bob;effort 60000000h
       """
-    expect run_on("", lines).starts_with("As of Tue 05 00:00, with 120000000h of work left.\n")
+    expect short_output("", lines)
+      .starts_with("As of Tue 05 00:00, with 120000000h of work left.\n")
   })
 }
 
 test "a project that's all done has only a summary and a table, and may be late" with scenarios {
   with_tool(() => {
-    input = """
+    lines = """
       start 2027-01-04;today 2027-01-11;person ann
       task paint;who ann;effort 4h;after build;deadline 2027-01-06;done 2027-01-07
       task build;who ann;effort 40h;done 2027-01-05 15:00
       milestone dry;after paint +12h;deadline 2027-01-08
-      """.replace(";", "\n")
+      """
     stdout = """
       As of Mon 2027-01-11 00:00, with 0h of work left.
       Finishes Fri 2027-01-08 12:00.
@@ -305,8 +308,8 @@ test "a project that's all done has only a summary and a table, and may be late"
       dry           done         Fri 2027-01-08 12:00  Fri 2027-01-08 24:00 met
 
       """
-    expect run_command("", input) == CommandResult { exit_code: 1, stdout }
-    expect run_command("--why paint", input)
+    expect run_on("", lines) == CommandResult { exit_code: 1, stdout }
+    expect run_on("--why paint", lines)
       == CommandResult { exit_code: 1, stdout: "paint was done Thu 2027-01-07 24:00.\n" }
   })
 }
@@ -367,8 +370,8 @@ test "a replan lists what's done, and levels and explains the rest" with scenari
           goes back to today
 
       """
-    expect run_command("", input: sensor_board.replace(";", "\n")) == CommandResult { stdout }
-    expect run_on("--why order", sensor_board) == "order was done Wed 06 12:00.\n"
+    expect run_on("", sensor_board) == CommandResult { stdout }
+    expect short_output("--why order", sensor_board) == "order was done Wed 06 12:00.\n"
   })
 }
 
@@ -377,7 +380,7 @@ fn port_and_hotfix(port: Str) -> Text {
     start 2027-01-04;today 2027-01-06 13:00;person ann;off 2027-01-07 dentist
     task port;who ann;effort 24h;{port}
     task hotfix;who ann;effort 2h;deadline 2027-01-06
-    """.replace(";", "\n")
+    """
 }
 
 test "begun work that can't be split carries on, even if a deadline is missed" with scenarios {
@@ -392,14 +395,14 @@ test "begun work that can't be split carries on, even if a deadline is missed" w
           goes back to today
 
       """
-    expect run_command("--why hotfix", input: port_and_hotfix("left 6h"))
+    expect run_on("--why hotfix", port_and_hotfix("left 6h"))
       == CommandResult { exit_code: 1, stdout }
   })
 }
 
 test "begun work that's interruptible competes like any other" with scenarios {
   with_tool(() => {
-    expect run_on("--daily", port_and_hotfix("left 6h;interruptible")) == """
+    expect short_output("--daily", port_and_hotfix("left 6h;interruptible")) == """
       ann
         Wed 06  4h of 8h  13:00-15:00 hotfix, 15:00-17:00 port
         Fri 08  4h of 8h  09:00-13:00 port
@@ -415,7 +418,7 @@ test "progress that couldn't have been made is bad input" with scenarios {
       task build;who ann;effort 8h;done 2027-01-05 12:00
       task paint;who ann;effort 4h;after build +2d;left 2h
       """
-    expect run_command("", input: early.replace(";", "\n")) == refusal(
+    expect run_on("", early) == refusal(
       "line 12: 'paint' can't have begun: the 2d lag after 'build' holds it until Thu 2027-01-07 12:00"
     )
 
@@ -424,7 +427,7 @@ test "progress that couldn't have been made is bad input" with scenarios {
       task port;who ann;effort 8h;left 2h
       task docs;who ann;effort 8h;left 3h
       """
-    expect run_command("", input: two.replace(";", "\n"))
+    expect run_on("", two)
       == refusal("line 11: ann has begun both 'port' and 'docs', but neither is interruptible")
 
     skipped = """
@@ -432,7 +435,7 @@ test "progress that couldn't have been made is bad input" with scenarios {
       task build;who ann;effort 8h
       task paint;who ann;effort 4h;after build;done 2027-01-07
       """
-    expect run_command("", input: skipped.replace(";", "\n")) == refusal(
+    expect run_on("", skipped) == refusal(
       "line 11: 'paint' can't have been done by then: its prerequisite 'build' isn't done"
     )
   })
@@ -440,11 +443,11 @@ test "progress that couldn't have been made is bad input" with scenarios {
 
 test "an urgent task goes first, even if a deadline is missed for it" with scenarios {
   with_tool(() => {
-    input = """
+    lines = """
       start 2027-01-04;person ann
       task report;who ann;effort 16h;deadline 2027-01-05
       task hotfix;who ann;effort 4h;urgent
-      """.replace(";", "\n")
+      """
     stdout = """
       Finishes Wed 2027-01-06 13:00.
       If people could be overbooked, it would finish Tue 2027-01-05 17:00.
@@ -480,20 +483,20 @@ test "an urgent task goes first, even if a deadline is missed for it" with scena
           goes back to the start of the project
 
       """
-    expect run_command("", input) == CommandResult { exit_code: 1, stdout }
+    expect run_on("", lines) == CommandResult { exit_code: 1, stdout }
   })
 }
 
 test "all that an urgent milestone depends on is urgent" with scenarios {
   with_tool(() => {
-    input = """
+    lines = """
       start 2027-01-04;person ann;person bob
       task layout;who ann;effort 24h
       task drivers;who bob;effort 24h;interruptible
       task diagnose;who ann;effort 3h
       task patch;who bob;effort 4h;after diagnose
       milestone shipped;after patch;urgent
-      """.replace(";", "\n")
+      """
     stdout = """
       Finishes Thu 2027-01-07 13:00.
       If people could be overbooked, it would finish Wed 2027-01-06 17:00.
@@ -543,18 +546,18 @@ test "all that an urgent milestone depends on is urgent" with scenarios {
           goes back to the start of the project
 
       """
-    expect run_command("", input) == CommandResult { stdout }
+    expect run_on("", lines) == CommandResult { stdout }
   })
 }
 
 test "among urgent tasks, the one with the least room goes first" with scenarios {
   with_tool(() => {
-    input = """
+    lines = """
       start 2027-01-04;person ann
       task manual;who ann;effort 16h
       task quote;who ann;effort 2h;urgent
       task hotfix;who ann;effort 4h;urgent;deadline 2027-01-04
-      """.replace(";", "\n")
+      """
     stdout = """
       ann
         Mon 2027-01-04  8h of 8h  09:00-13:00 hotfix, 13:00-15:00 quote, 15:00-17:00 manual
@@ -562,17 +565,17 @@ test "among urgent tasks, the one with the least room goes first" with scenarios
         Wed 2027-01-06  6h of 8h  09:00-15:00 manual
 
       """
-    expect run_command("--daily", input) == CommandResult { stdout }
+    expect run_on("--daily", lines) == CommandResult { stdout }
   })
 }
 
 test "a task that can't be split waits for an urgent one that isn't ready yet" with scenarios {
   with_tool(() => {
-    input = """
+    lines = """
       start 2027-01-04;person ann
       task manual;who ann;effort 16h
       task audit;who ann;effort 4h;urgent;not-before 2027-01-05
-      """.replace(";", "\n")
+      """
     stdout = """
       Why manual finishes Thu 2027-01-07 13:00, latest first
         manual (ann)
@@ -585,18 +588,18 @@ test "a task that can't be split waits for an urgent one that isn't ready yet" w
           goes back to the start of the project
 
       """
-    expect run_command("--why manual", input) == CommandResult { stdout }
+    expect run_on("--why manual", lines) == CommandResult { stdout }
   })
 }
 
 test "urgent has no effect on a task that's done" with scenarios {
   with_tool(() => {
-    input = """
+    lines = """
       start 2027-01-04;today 2027-01-11;person ann
       task hotfix;who ann;effort 4h;urgent;done 2027-01-05 12:00
       task manual;who ann;effort 16h
       task recall;who ann;effort 6h;after hotfix;urgent
-      """.replace(";", "\n")
+      """
     stdout = """
       As of Mon 2027-01-11 00:00, with 22h of work left.
       Finishes Wed 2027-01-13 15:00.
@@ -633,7 +636,7 @@ test "urgent has no effect on a task that's done" with scenarios {
           goes back to today
 
       """
-    expect run_command("", input) == CommandResult { stdout }
+    expect run_on("", lines) == CommandResult { stdout }
   })
 }
 
@@ -644,52 +647,49 @@ test "an urgent task waits for begun work only if that can't be split" with scen
       task hotfix;who ann;effort 2h;urgent
       task port;who ann;effort 24h;left 6h
       """
-    expect run_on("--daily", lines)
+    expect short_output("--daily", lines)
       == "ann\n  Wed 06  8h of 8h  09:00-15:00 port, 15:00-17:00 hotfix\n"
-    expect run_on("--why hotfix", lines).contains("waited for ann to finish port\n")
-    expect run_on("--daily", "{lines};interruptible")
+    expect short_output("--why hotfix", lines).contains("waited for ann to finish port\n")
+    expect short_output("--daily", "{lines};interruptible")
       == "ann\n  Wed 06  8h of 8h  09:00-11:00 hotfix, 11:00-17:00 port\n"
   })
 }
 
 test "afternoon hours on a 12-hour clock are refused, on a works or an on line" with scenarios {
   with_tool(() => {
-    top = "start 2027-01-04\nperson ann\nworks mon-fri"
-    task = "task report\nwho ann\neffort 8h\n"
+    top = "start 2027-01-04;person ann;works mon-fri"
+    task = "task report;who ann;effort 8h"
     reminder = "shifts go earliest first, but 1:00-5:00 follows 9:00-12:00. "
       + "The clock has 24 hours, so 1 pm is 13:00"
-    expect run_command("", input: "{top} 9:00-12:00 1:00-5:00\n{task}")
-      == refusal("line 3: {reminder}")
-    expect run_command(
-      "",
-      input: "{top} 1:00-5:00 9:00-12:00\non 2027-01-05 9:00-12:00 1:00-5:00\n{task}",
-    ) == refusal("line 4: {reminder}")
-    expect run_command("--daily", input: "{top} 1:00-5:00 9:00-12:00\n{task}").stdout
+    expect run_on("", "{top} 9:00-12:00 1:00-5:00;{task}") == refusal("line 3: {reminder}")
+    expect run_on("", "{top} 1:00-5:00 9:00-12:00;on 2027-01-05 9:00-12:00 1:00-5:00;{task}")
+      == refusal("line 4: {reminder}")
+    expect run_on("--daily", "{top} 1:00-5:00 9:00-12:00;{task}").stdout
       .starts_with("ann\n  Mon 2027-01-04  7h of 7h  01:00-05:00 report, 09:00-12:00 report\n")
   })
 }
 
 test "1.500h is refused, since it may mean fifteen hundred" with scenarios {
   with_tool(() => {
-    input = """
+    lines = """
       start 2027-01-04;person ann
       task a;who ann;effort 1.50h
       task b;who ann;effort 1.500h
-      """.replace(";", "\n")
-    expect run_command("", input)
+      """
+    expect run_on("", lines)
       == refusal("line 8: expected a length with at most two decimal places, but found '1.500h'")
   })
 }
 
 test "the overbooked finish isn't shown on the day before a not-before date" with scenarios {
   with_tool(() => {
-    input = """
+    lines = """
       start 2027-01-04
       person ann
       task a;who ann;effort 24h
       task b;who ann;effort 24h
       milestone launch;after a, b;not-before 2027-01-08
-      """.replace(";", "\n")
+      """
     stdout = """
       Finishes Mon 2027-01-11 17:00.
       If people could be overbooked, it would finish Fri 2027-01-08 00:00.
@@ -730,13 +730,13 @@ test "the overbooked finish isn't shown on the day before a not-before date" wit
           goes back to the start of the project
 
       """
-    expect run_command("", input) == CommandResult { stdout }
+    expect run_on("", lines) == CommandResult { stdout }
   })
 }
 
 test "moved hours are named on the day that work ends, but not on an earlier one" with scenarios {
   with_tool(() => {
-    input = """
+    lines = """
       start 2027-01-04
       person ann;on 2027-01-05 13:00-21:00
       person bob;on 2027-01-05 13:00-21:00
@@ -744,7 +744,7 @@ test "moved hours are named on the day that work ends, but not on an earlier one
       task report;who ann;effort 16h;deadline 2027-01-05 17:00
       task slides;who bob;effort 24h
       task notes;who cy;effort 16h
-      """.replace(";", "\n")
+      """
     stdout = """
       Finishes Wed 2027-01-06 17:00.
       Misses 1 deadline: report.
@@ -780,24 +780,29 @@ test "moved hours are named on the day that work ends, but not on an earlier one
           goes back to the start of the project
 
       """
-    expect run_command("", input) == CommandResult { exit_code: 1, stdout }
+    expect run_on("", lines) == CommandResult { exit_code: 1, stdout }
   })
+}
+
+// Gives ann an hour's call at noon on each of these days in January, named call1, call2 and so on.
+fn noon_calls(days: [Int]) -> Text {
+  List
+    .filled_by(days.size, position => {
+      date = "2027-01-{days[position].zero_pad(2)}"
+      "task call{position + 1};who ann;effort 1h;not-before {date} 12:00;deadline {date} 13:00"
+    })
+    .join(";")
 }
 
 test "six waits for a person become one line, and five don't" with scenarios {
   with_tool(() => {
-    input = """
+    lines = """
       start 2027-01-04
       person ann
-      task call1;who ann;effort 1h;not-before 2027-01-04 12:00;deadline 2027-01-04 13:00
-      task call2;who ann;effort 1h;not-before 2027-01-05 12:00;deadline 2027-01-05 13:00
-      task call3;who ann;effort 1h;not-before 2027-01-06 12:00;deadline 2027-01-06 13:00
-      task call4;who ann;effort 1h;not-before 2027-01-07 12:00;deadline 2027-01-07 13:00
-      task call5;who ann;effort 1h;not-before 2027-01-08 12:00;deadline 2027-01-08 13:00
-      task call6;who ann;effort 1h;not-before 2027-01-11 12:00;deadline 2027-01-11 13:00
+      {noon_calls([4, 5, 6, 7, 8, 11])}
       task audit;who ann;effort 8h;deadline 2027-01-12
       task budget;who ann;effort 8h;not-before 2027-01-05
-      """.replace(";", "\n")
+      """
     stdout = """
       Finishes Wed 2027-01-13 13:00.
       If people could be overbooked, it would finish Mon 2027-01-11 13:00.
@@ -878,24 +883,19 @@ test "six waits for a person become one line, and five don't" with scenarios {
           goes back to the start of the project
 
       """
-    expect run_command("", input) == CommandResult { stdout }
+    expect run_on("", lines) == CommandResult { stdout }
   })
 }
 
-test "such a line has a split task's work and days off, and the chain is whole" with scenarios {
+test "joined waits give a split task's work and days off, but not in the chain" with scenarios {
   with_tool(() => {
-    input = """
+    lines = """
       start 2027-01-04
       holiday 2027-01-06 Epiphany
       person ann
-      task call1;who ann;effort 1h;not-before 2027-01-04 12:00;deadline 2027-01-04 13:00
-      task call2;who ann;effort 1h;not-before 2027-01-05 12:00;deadline 2027-01-05 13:00
-      task call3;who ann;effort 1h;not-before 2027-01-07 12:00;deadline 2027-01-07 13:00
-      task call4;who ann;effort 1h;not-before 2027-01-08 12:00;deadline 2027-01-08 13:00
-      task call5;who ann;effort 1h;not-before 2027-01-11 12:00;deadline 2027-01-11 13:00
-      task call6;who ann;effort 1h;not-before 2027-01-12 12:00;deadline 2027-01-12 13:00
+      {noon_calls([4, 5, 7, 8, 11, 12])}
       task manual;who ann;effort 40h;interruptible
-      """.replace(";", "\n")
+      """
     stdout = """
       Finishes Tue 2027-01-12 15:00.
       If people could be overbooked, it would finish Tue 2027-01-12 13:00.
@@ -967,20 +967,20 @@ test "such a line has a split task's work and days off, and the chain is whole" 
           goes back to the start of the project
 
       """
-    expect run_command("", input) == CommandResult { stdout }
+    expect run_on("", lines) == CommandResult { stdout }
   })
 }
 
 test "six days off on a line are shortened, but not five, nor in the chain" with scenarios {
   with_tool(() => {
-    input = """
+    lines = """
       start 2027-01-04
       person ann;on 2027-01-04 9:00-13:00;on 2027-01-05 9:00-13:00;on 2027-01-06 9:00-13:00
       on 2027-01-07 9:00-13:00;on 2027-01-08 9:00-13:00;on 2027-01-11 9:00-13:00
       person bob;off 2027-01-05;off 2027-01-06;off 2027-01-07;off 2027-01-08;off 2027-01-11
       task survey;who ann;effort 32h
       task permit;who bob;effort 12h
-      """.replace(";", "\n")
+      """
     stdout = """
       Finishes Tue 2027-01-12 17:00.
 
@@ -1012,7 +1012,7 @@ test "six days off on a line are shortened, but not five, nor in the chain" with
           goes back to the start of the project
 
       """
-    expect run_command("", input) == CommandResult { stdout }
+    expect run_on("", lines) == CommandResult { stdout }
   })
 }
 
