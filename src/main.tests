@@ -1,19 +1,22 @@
-// These tests run the real main on a simulated machine.
+// These tests run the real main on a simulated machine, and cover its options, streams and exit
+// codes. Those in cases/ run it by the same helpers, and have a file for each subject.
 import server/scenarios { CommandResult, run_command, start_command }
 import ./samples { file_of, short }
 
 const relaunch: [u8] = embed "../examples/relaunch.plan"
 const relaunch_report: [u8] = embed "../examples/relaunch.out"
 
-fn with_tool(scene: fn()) {
+pub fn with_tool(scene: fn()) {
   scenarios.run(main, autostart: false, files: [("relaunch.plan", relaunch.utf8_lossy())], scene)
 }
 
 // Runs the command on lines that have a ; between them.
-fn run_on(options: Str, lines: Str) -> CommandResult { run_command(options, input: file_of(lines)) }
+pub fn run_on(options: Str, lines: Str) -> CommandResult {
+  run_command(options, input: file_of(lines))
+}
 
 // Returns what a run that has to exit with 0 prints, with its dates shortened.
-fn short_output(options: Str, lines: Str) -> Text {
+pub fn short_output(options: Str, lines: Str) -> Text {
   result = run_on(options, lines)
   expect result.exit_code == 0 and result.stderr == ""
   short(result.stdout)
@@ -21,7 +24,7 @@ fn short_output(options: Str, lines: Str) -> Text {
 
 const one_task = "start 2027-01-04;person ann;task a;who ann;effort 9h"
 
-fn refusal(message: Str) -> CommandResult {
+pub fn refusal(message: Str) -> CommandResult {
   CommandResult { exit_code: 2, stderr: "level: {message}\n" }
 }
 
@@ -72,175 +75,6 @@ test "--why traces any task" with scenarios {
       """
     expect run_command("relaunch.plan --why x") == refusal("--why: there's no task named 'x'")
     expect run_command("relaunch.plan --why review --daily").exit_code == 2
-  })
-}
-
-test "time that's lost on a short day in a holiday is put down to the holiday" with scenarios {
-  with_tool(() => {
-    expect short_output(
-      "--why build",
-      """
-        start 2027-01-04;holiday 2027-01-06 Epiphany
-        person ann;on 2027-01-06 9:00-11:00
-        task build;who ann;effort 24h
-        """,
-    ) == """
-      Why build finishes Thu 07 15:00, latest first
-        build (ann)
-          Mon 04 09:00 to Thu 07 15:00  gets 24h of work; stretched by ann's calendar: Epiphany 06
-          Mon 04 00:00 to Mon 04 09:00  waits for ann's calendar: outside working hours
-          goes back to the start of the project
-
-      """
-  })
-}
-
-test "a leave is named once, and a short day outside it is still special hours" with scenarios {
-  with_tool(() => {
-    expect short_output(
-      "",
-      """
-        start 2027-01-04
-        person ann;off 2027-01-05..2027-01-07 skiing;on 2027-01-06 9:00-10:00;on 2027-01-08 9:00-13:00
-        task build;who ann;effort 16h
-        """,
-    ) == """
-      Finishes Mon 11 12:00.
-
-                  |04          |11
-                  Mo Tu We Th Fr Sa Su Mo
-      build  ann  ###---###---###------###
-
-             ann  @@@---@@@---@@@------ooo
-
-      Tasks   # work that fixes the finish  = other work  . held up  - day off  * milestone
-      People  @ fully booked  o partly booked  _ free  - day off
-
-      Task   Who  Effort  Start                 Finish                Deadline
-      build  ann     16h  Mon 04 09:00  Mon 11 12:00
-
-      Delays
-        build (ann)
-          Mon 04 09:00 to Mon 11 12:00  gets 16h of work; stretched by ann's calendar: skiing 05..07; special hours 08
-
-      What fixes the finish date, latest first
-        build (ann)
-          Mon 04 09:00 to Mon 11 12:00  gets 16h of work; stretched by ann's calendar: skiing 05..07; special hours 08
-          Mon 04 00:00 to Mon 04 09:00  waits for ann's calendar: outside working hours
-          goes back to the start of the project
-
-      """
-  })
-}
-
-test "a short day in two absences is put down to the one that began first" with scenarios {
-  with_tool(() => {
-    expect short_output(
-      "--why fix",
-      """
-        start 2027-01-06;holiday 2027-01-06 Epiphany
-        person ann;off 2027-01-04..2027-01-06 skiing;on 2027-01-06 9:00-11:00
-        task fix;who ann;effort 4h
-        """,
-    ) == """
-      Why fix finishes Thu 07 11:00, latest first
-        fix (ann)
-          Wed 06 09:00 to Thu 07 11:00  gets 4h of work; stretched by ann's calendar: skiing 04..06
-          Wed 06 00:00 to Wed 06 09:00  waits for ann's calendar: outside working hours
-          goes back to the start of the project
-
-      """
-  })
-}
-
-test "a holiday that's worked is named only where time was lost" with scenarios {
-  with_tool(() => {
-    expect short_output(
-      "--why fix",
-      """
-        start 2027-01-06;holiday 2027-01-06 Epiphany
-        person ann;on 2027-01-06 13:00-21:00
-        task fix;who ann;effort 8h
-        """,
-    ) == """
-      Why fix finishes Wed 06 21:00, latest first
-        fix (ann)
-          Wed 06 13:00 to Wed 06 21:00  gets 8h of work
-          Wed 06 00:00 to Wed 06 13:00  waits for ann's calendar: Epiphany 06
-          goes back to the start of the project
-
-      """
-    expect short_output(
-      "--why build",
-      """
-        start 2027-01-04;holiday 2027-01-05 fair
-        person ann;on 2027-01-05 9:00-17:00
-        task build;who ann;effort 24h
-        """,
-    ) == """
-      Why build finishes Wed 06 17:00, latest first
-        build (ann)
-          Mon 04 09:00 to Wed 06 17:00  gets 24h of work
-          Mon 04 00:00 to Mon 04 09:00  waits for ann's calendar: outside working hours
-          goes back to the start of the project
-
-      """
-  })
-}
-
-// Bob has 24h left, of which logo takes 8h. Every order puts logo first, in the middle of them.
-fn contract_ends(icons: Str) -> Text {
-  """
-    start 2027-01-04;person ann;person bob;off 2027-01-07..9999-12-31 contract ended
-    task brief;who ann;effort 4h
-    task icons;who bob;{icons}
-    task logo;who bob;effort 8h;after brief
-    task site;who ann;effort 16h;after logo
-    """
-}
-
-test "a project that only the orders can't fit isn't called impossible" with scenarios {
-  with_tool(() => {
-    expect run_on(each("", "--daily", "--why site"), contract_ends("effort 16h"))
-      == refusal("found no schedule with time for icons (bob), though one may exist")
-  })
-}
-
-test "a task that wouldn't fit even by itself can't be finished" with scenarios {
-  with_tool(() => {
-    expect run_on("", contract_ends("effort 25h"))
-      == refusal("'icons' can't be finished by the end of the year 9999")
-  })
-}
-
-test "a deadline can lead to a schedule where none was found" with scenarios {
-  with_tool(() => {
-    expect short_output("--daily", contract_ends("effort 16h;deadline 2027-01-06")) == """
-      ann
-        Mon 04  4h of 8h  09:00-13:00 brief
-        Thu 07  8h of 8h  09:00-17:00 site
-        Fri 08  8h of 8h  09:00-17:00 site
-      bob
-        Mon 04  8h of 8h  09:00-17:00 icons
-        Tue 05  8h of 8h  09:00-17:00 icons
-        Wed 06  8h of 8h  09:00-17:00 logo
-
-      """
-  })
-}
-
-test "it may be a milestone that no order has time for" with scenarios {
-  with_tool(() => {
-    lines = """
-      start 9999-12-30;person ann
-      task a;who ann;effort 8h
-      task b;who ann;effort 8h
-      milestone dry;after a +1d, b +1d
-      """
-    expect run_on("", lines)
-      == refusal("found no schedule with time for dry (milestone), though one may exist")
-    expect run_on("", lines.replace("+1d", "+2d"))
-      == refusal("'dry' can't be finished by the end of the year 9999")
   })
 }
 
@@ -731,56 +565,6 @@ test "the overbooked finish isn't shown on the day before a not-before date" wit
 
       """
     expect run_on("", lines) == CommandResult { stdout }
-  })
-}
-
-test "moved hours are named on the day that work ends, but not on an earlier one" with scenarios {
-  with_tool(() => {
-    lines = """
-      start 2027-01-04
-      person ann;on 2027-01-05 13:00-21:00
-      person bob;on 2027-01-05 13:00-21:00
-      person cy;off 2027-01-05 course;on 2027-01-05 13:00-21:00
-      task report;who ann;effort 16h;deadline 2027-01-05 17:00
-      task slides;who bob;effort 24h
-      task notes;who cy;effort 16h
-      """
-    stdout = """
-      Finishes Wed 2027-01-06 17:00.
-      Misses 1 deadline: report.
-
-                   |2027-01-04
-                   Mo Tu We
-      report  ann  ====== LATE
-      notes   cy   ======
-      slides  bob  #########
-
-              ann  @@@@@@___
-              bob  @@@@@@@@@
-              cy   @@@@@@___
-
-      Tasks   # work that fixes the finish  = other work  . held up  - day off  * milestone
-      People  @ fully booked  o partly booked  _ free  - day off
-
-      Task    Who  Effort  Start                 Finish                Deadline
-      report  ann     16h  Mon 2027-01-04 09:00  Tue 2027-01-05 21:00  Tue 2027-01-05 17:00 MISSED by 4h
-      notes   cy      16h  Mon 2027-01-04 09:00  Tue 2027-01-05 21:00
-      slides  bob     24h  Mon 2027-01-04 09:00  Wed 2027-01-06 17:00
-
-      Delays
-        report (ann)
-          Mon 2027-01-04 09:00 to Tue 2027-01-05 21:00  gets 16h of work; stretched by ann's calendar: special hours 2027-01-05
-        notes (cy)
-          Mon 2027-01-04 09:00 to Tue 2027-01-05 21:00  gets 16h of work; stretched by cy's calendar: course 2027-01-05
-
-      What fixes the finish date, latest first
-        slides (bob)
-          Mon 2027-01-04 09:00 to Wed 2027-01-06 17:00  gets 24h of work
-          Mon 2027-01-04 00:00 to Mon 2027-01-04 09:00  waits for bob's calendar: outside working hours
-          goes back to the start of the project
-
-      """
-    expect run_on("", lines) == CommandResult { exit_code: 1, stdout }
   })
 }
 
