@@ -96,3 +96,47 @@ test "a reader that goes away ends the tool with 141" with scenarios {
     expect process.wait_for_exit(1m) == 141
   })
 }
+
+test "--width fits the chart's bars in that many characters" with scenarios {
+  with_tool(() => {
+    lines = """
+      start 2027-01-04;person ann
+      task build;who ann;effort 120h;deadline 2027-01-20
+      milestone ship;after build +3d
+      """
+    stdout = """
+      Finishes Mon 2027-01-25 17:00.
+      Misses 1 deadline: build.
+
+                  |2027-01-04
+                  2 days to a column
+      build  ann  ######-### LATE
+      ship                  *
+
+             ann  @@@@@@-@@@_
+
+      Tasks   # work that fixes the finish  = other work  . held up  - day off  * milestone
+      People  @ fully booked  o partly booked  _ free  - day off
+
+      Task   Who  Effort  Start                 Finish                Deadline
+      build  ann    120h  Mon 2027-01-04 09:00  Fri 2027-01-22 17:00  Wed 2027-01-20 24:00 MISSED by 1d17h
+      ship                                      Mon 2027-01-25 17:00
+
+      Delays
+        ship (milestone)
+          Mon 2027-01-04 00:00 to Fri 2027-01-22 17:00  waits for build (ann) to finish
+          Fri 2027-01-22 17:00 to Mon 2027-01-25 17:00  waits out the 3d lag after build
+
+      What fixes the finish date, latest first
+        ship (milestone)
+          Fri 2027-01-22 17:00 to Mon 2027-01-25 17:00  waits out the 3d lag after build
+          waited for its prerequisite build
+        build (ann)
+          Mon 2027-01-04 09:00 to Fri 2027-01-22 17:00  gets 120h of work
+          Mon 2027-01-04 00:00 to Mon 2027-01-04 09:00  waits for ann's calendar: outside working hours
+          goes back to the start of the project
+
+      """
+    expect run_on("--width 12", lines) == CommandResult { exit_code: 1, stdout }
+  })
+}

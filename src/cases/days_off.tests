@@ -1,6 +1,6 @@
-// Which holiday, leave or `on` day a delay names.
+// What a leave takes, and which holiday, leave or `on` day a delay names.
 import server/scenarios { CommandResult }
-import ../main { run_on, short_output, with_tool }
+import ../main { refusal, run_on, short_output, with_tool }
 
 test "time that's lost on a short day in a holiday is put down to the holiday" with scenarios {
   with_tool(() => {
@@ -162,5 +162,35 @@ test "moved hours are named on the day that work ends, but not on an earlier one
 
       """
     expect run_on("", lines) == CommandResult { exit_code: 1, stdout }
+  })
+}
+
+test "words after a leave's date are only its reason" with scenarios {
+  with_tool(() => {
+    lines = """
+      start 2027-01-04;person ann;off 2027-01-04 2pm-4pm;off 2027-01-05 until Friday
+      task report;who ann;effort 4h
+      """
+    stdout = """
+      Why report finishes Wed 2027-01-06 13:00, latest first
+        report (ann)
+          Wed 2027-01-06 09:00 to Wed 2027-01-06 13:00  gets 4h of work
+          Mon 2027-01-04 00:00 to Wed 2027-01-06 09:00  waits for ann's calendar: 2pm-4pm 2027-01-04; until Friday 2027-01-05
+          goes back to the start of the project
+
+      """
+    expect run_on("--why report", lines) == CommandResult { stdout }
+  })
+}
+
+test "hours after a leave's date are refused" with scenarios {
+  with_tool(() => {
+    lines = """
+      start 2027-01-04;person ann;off 2027-01-04 14:00-16:00
+      task report;who ann;effort 4h
+      """
+    expect run_on("", lines) == refusal(
+      "line 3: 'off' takes one date or one FIRST..LAST range, but found '14:00-16:00' too"
+    )
   })
 }

@@ -1,4 +1,4 @@
-// Hours and lengths that are refused, since they may not mean what they seem to.
+// Project files that are refused. project_file.tests and line.tests have many more.
 import server/scenarios
 import ../main { refusal, run_on, with_tool }
 
@@ -25,5 +25,17 @@ test "1.500h is refused, since it may mean fifteen hundred" with scenarios {
       """
     expect run_on("", lines)
       == refusal("line 8: expected a length with at most two decimal places, but found '1.500h'")
+  })
+}
+
+test "tasks that wait for each other are refused" with scenarios {
+  with_tool(() => {
+    lines = """
+      start 2027-01-04;person ann
+      task build;who ann;effort 4h;after test
+      task test;who ann;effort 4h;after build
+      """
+    expect run_on("", lines)
+      == refusal("line 3: these tasks wait for each other: build after test after build")
   })
 }

@@ -215,3 +215,26 @@ test "an urgent task waits for begun work only if that can't be split" with scen
       == "ann\n  Wed 06  8h of 8h  09:00-11:00 hotfix, 11:00-17:00 port\n"
   })
 }
+
+test "an urgent task's chain goes through the begun work that it waited for" with scenarios {
+  with_tool(() => {
+    lines = """
+      start 2027-01-04
+      today 2027-01-06;person ann
+      task hotfix;who ann;effort 2h;urgent
+      task port;who ann;effort 24h;left 6h
+      """
+    stdout = """
+      Why hotfix finishes Wed 2027-01-06 17:00, latest first
+        hotfix (ann)
+          Wed 2027-01-06 15:00 to Wed 2027-01-06 17:00  gets 2h of work
+          waited for ann to finish port
+        port (ann)
+          Wed 2027-01-06 09:00 to Wed 2027-01-06 15:00  gets 6h of work
+          Wed 2027-01-06 00:00 to Wed 2027-01-06 09:00  waits for ann's calendar: outside working hours
+          goes back to today
+
+      """
+    expect run_on("--why hotfix", lines) == CommandResult { stdout }
+  })
+}
