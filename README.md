@@ -1,73 +1,90 @@
 # level
 
-Shifts and splits a project's tasks until nobody is overbooked, delaying those with the most room to
-spare. It prints a bar chart, each task's dates, the cause of each delay, and the chain of work and
-people that fixes the finish date.
+`level` is a command that schedules a project so that nobody is overbooked. You give it a text file of
+tasks, people and working hours. It delays the tasks with the most room to spare, and then tells you
+when the project finishes, what held up each task, and which chain of work fixes the finish date.
+
+## A first project
+
+The file [examples/first.plan](examples/first.plan) has two people, who work from 9:00 to 17:00 on
+weekdays. Both of ann's tasks could start on Monday, but she has time for only one.
+
+    start 2027-01-04
+    person ann
+    person bob
+
+    task manual
+      who ann
+      effort 8h
+    task design
+      who ann
+      effort 8h
+    task build
+      who bob
+      effort 16h
+      after design
+
+Build the command, and run it on that file:
 
     stet build -o tmp/level
+    tmp/level examples/first.plan
 
-    tmp/level examples/relaunch.plan                # the report
+The second command prints this report:
+
+    Finishes Wed 2027-01-06 17:00.
+
+                 |2027-01-04
+                 Mo Tu We
+    design  ann  ###
+    manual  ann  ...===
+    build   bob     ######
+
+            ann  @@@@@@___
+            bob  ___@@@@@@
+
+    Tasks   # work that fixes the finish  = other work  . held up  - day off  * milestone
+    People  @ fully booked  o partly booked  _ free  - day off
+
+    Task    Who  Effort  Start                 Finish                Deadline
+    design  ann      8h  Mon 2027-01-04 09:00  Mon 2027-01-04 17:00
+    manual  ann      8h  Tue 2027-01-05 09:00  Tue 2027-01-05 17:00
+    build   bob     16h  Tue 2027-01-05 09:00  Wed 2027-01-06 17:00
+
+    Delays
+      manual (ann)
+        Mon 2027-01-04 09:00 to Mon 2027-01-04 17:00  waits for ann, who is busy with design
+        Tue 2027-01-05 09:00 to Tue 2027-01-05 17:00  gets 8h of work
+      build (bob)
+        Mon 2027-01-04 00:00 to Mon 2027-01-04 17:00  waits for design (ann) to finish
+        Tue 2027-01-05 09:00 to Wed 2027-01-06 17:00  gets 16h of work
+
+    What fixes the finish date, latest first
+      build (bob)
+        Tue 2027-01-05 09:00 to Wed 2027-01-06 17:00  gets 16h of work
+        Mon 2027-01-04 17:00 to Tue 2027-01-05 09:00  waits for bob's calendar: outside working hours
+        waited for its prerequisite design
+      design (ann)
+        Mon 2027-01-04 09:00 to Mon 2027-01-04 17:00  gets 8h of work
+        Mon 2027-01-04 00:00 to Mon 2027-01-04 09:00  waits for ann's calendar: outside working hours
+        goes back to the start of the project
+
+The design goes first because bob is waiting for it, while the manual has room to spare. For a larger
+project, see [examples/relaunch.plan](examples/relaunch.plan) and [its report](examples/relaunch.out).
+
+## Running it
+
+The command reads the file that you name, or else standard input. It has three options:
+
     tmp/level examples/relaunch.plan --why review   # the chain behind any task, such as a late one
     tmp/level examples/relaunch.plan --daily        # each person's bookings, day by day
     tmp/level --width 40 < examples/relaunch.plan   # narrower bars (72 by default)
 
 It exits with 0, or with 1 if a deadline is missed, 2 for bad input and 3 if output was lost
-(141 for a closed pipe). The whole report is in [examples/relaunch.out](examples/relaunch.out). It
-begins and ends like this:
-
-    Website relaunch
-    Finishes Fri 2027-01-15 16:00.
-    If people could be overbooked, it would finish Thu 2027-01-14 17:00.
-
-                   |2027-01-04          |2027-01-11
-                   Mo Tu We Th Fr Sa Su Mo Tu We Th Fr
-    database  ann  ===
-    design    bob  ######
-    docs      ann  ...===...======------===
-    api       ann     =========
-    pages     bob     #########---------------###
-    review    bob           ...---------------######
-    deploy    ann                                ###
-    live                                            *
-
-              ann  @@@@@@@@@@@@@@@------ooo______ooo___
-              bob  @@@@@@@@@@@@---------------@@@ooo---
-
-    Tasks   # work that fixes the finish  = other work  . held up  - day off  * milestone
-    People  @ fully booked  o partly booked  _ free  - day off
-    ...
-    What fixes the finish date, latest first
-      live (milestone)
-        Thu 2027-01-14 16:00 to Fri 2027-01-15 16:00  waits out the 1d lag after deploy
-        waited for its prerequisite deploy
-      deploy (ann)
-        Thu 2027-01-14 11:00 to Thu 2027-01-14 16:00  gets 4h of work
-        waited for its prerequisite review
-      review (bob)
-        Wed 2027-01-13 13:00 to Thu 2027-01-14 11:00  gets 6h of work
-        waited for bob to finish pages
-      pages (bob)
-        Tue 2027-01-05 13:00 to Wed 2027-01-13 13:00  gets 24h of work; stretched by bob's calendar: skiing 2027-01-11..2027-01-12
-        waited for its prerequisite design
-      design (bob)
-        Mon 2027-01-04 09:00 to Tue 2027-01-05 13:00  gets 12h of work
-        Mon 2027-01-04 00:00 to Mon 2027-01-04 09:00  waits for bob's calendar: outside working hours
-        goes back to the start of the project
-
-The chain traces every wait, so speeding up a task that's on it may gain nothing. If a prerequisite
-finishes during the next person's leave, both waits are named, and the chain goes on through that
-prerequisite and marks it `#`, though they'd be back no sooner.
-
-The list of delays is kept short. If a task has more than five "who is busy with" lines, they become
-one, from the first of them, or the too-short gap before it, to the end of the last:
-
-    ... waits for ann, who is busy with call1, call2, call3, 2 others and call6; can't be split, and no gap is long enough
-    ... waits for ann, who is busy with call1, call2, call3, 2 others and call6; gets 35h of work in between
-
-A line with more than five tasks, or more than five holidays, leaves and special days, names the first
-three and the last, and counts the rest. The chain and `--why` are never shortened.
+(141 for a closed pipe).
 
 ## The project file
+
+This file shows the lines that most projects need:
 
     project Garden shed                  # optional
     start 2027-01-04
@@ -113,6 +130,24 @@ and when someone leaves for good, they may all run out of time where another wou
 printed but this, with exit code 2, and a deadline on that task may help:
 
     level: found no schedule with time for icons (bob), though one may exist
+
+## Reading the delays and the chain
+
+A line for work, or for a wait for a person, includes the nights and days off within it. A line for a
+lag gives the whole lag, even if it began before today.
+
+The chain traces every wait, so speeding up a task that's on it may gain nothing. If a prerequisite
+finishes during the next person's leave, both waits are named, and the chain goes on through that
+prerequisite and marks it `#`, though they'd be back no sooner.
+
+The list of delays is kept short. If a task has more than five "who is busy with" lines, they're joined
+into one, from the first of them, or the too-short gap before it, to the end of the last:
+
+    ... waits for ann, who is busy with call1, call2, call3, 2 others and call6; can't be split, and no gap is long enough
+    ... waits for ann, who is busy with call1, call2, call3, 2 others and call6; gets 35h of work in between
+
+A line with more than five tasks, or more than five holidays, leaves and special days, names the first
+three and the last, and counts the rest. The chain and `--why` are never shortened.
 
 ## Urgent tasks
 
@@ -225,78 +260,58 @@ Past work isn't checked against efforts or calendars, but these are bad input:
 
 ## What's proved, and what's tested
 
-The proofs cover the schedule and the causes of its waits. Reading the file and printing the report are
-only tested. Tasks are placed in the schedule one at a time, and one that's placed earlier has first
-pick of its person's time.
+The program makes four promises, and each is proved of the schedule that it works out. Reading your
+file and printing the report are only tested.
 
-Proved, of the schedule, whatever order the tasks are placed in:
-- Each task that isn't done gets exactly its effort, or what's left if it has begun. All of that is
-  within its person's stated hours, and between its start and its finish.
-- Only an interruptible task is split around other work.
-- Nobody is booked before today. A done task keeps its stated finish, and gets no work.
-- Two tasks of the same person never share a minute, and a person is booked for nothing else.
-- No task starts before the project, its not-before date, or a prerequisite's finish plus its lag.
-- No task could be worked on sooner without moving one that was placed before it.
-- The project's finish is the latest of all the tasks' finishes.
-- `--daily` cuts each booking into times of day that are within that day's stated shifts, don't
-  overlap, and add up to the booking.
+1. **Nobody is booked beyond their hours on any day.** All work falls within its person's stated
+   hours, and nobody is booked for two things at once.
+2. **Each task receives exactly its stated effort,** or exactly what's left if it has begun. Only an
+   interruptible task is split around other work.
+3. **No task starts before its prerequisites allow.** That includes their lags, the task's not-before
+   date and the project's start.
+4. **Every delay names the task, calendar or person that actually caused it.** Every minute until a
+   task's finish is put down to its own work or to a true cause:
+   - A wait for a prerequisite names the one that ends last, counting its lag.
+   - A wait for a person names just the tasks that were booked earlier and took that time. A gap
+     that's called too short really is, and the hours of work "in between" are right.
+   - A wait for a calendar has no working time in it. A holiday, a leave or an `on` day is named only
+     if it took usual working time, and time that's lost to a whole day off is always put down to one.
+     That the report looks for these in the right calendar and dates is only tested, and so is which
+     names a long line leaves out.
 
-Proved, of the delays and the chain, from today or else the start of the project:
-- Every minute until a task's finish is put down to its work, to one true wait, or to a line that joins
-  several. A stretch of work, or a wait for a person, includes the nights and days off within it.
-- A wait for a prerequisite names the one whose finish, plus its lag, comes last. The lag that's named
-  is the whole one, even if it began before today.
-- A wait for a person names just the tasks that took that time, and each was placed before the task
-  that waits. A gap that's called too short is shorter than the task.
-- A line that joins several waits names just the tasks that took any of its time before the task had its
-  pick. An interruptible task got all the rest, which is the work "in between". One that can't be split
-  would have fit in none of the gaps.
-- A wait for a calendar has no working minute in it.
-- A holiday, a leave or a special day is named only if it's in the person's calendar, and took some of
-  their usual working time. Special hours within a holiday or a leave are never blamed.
-- If usual working time is lost on a day with no `on` line, a holiday or a leave is named for it.
-- If a stretch of work or a wait for a person has none of these named, then by its last minute, it has
-  had at least as much working time as the usual hours would have given it.
-- The chain leads back from a task's finish with no holes. Each link waited for the next, and none is
-  done.
+These are proved too:
+- The project's finish is the latest of its tasks' finishes.
+- A chain leads back from its task's finish with no holes, to the project's start or to today.
+- No task could be worked on sooner without moving one that was booked before it.
+- Nobody is booked before today, and a done task keeps its stated finish and gets no work.
+- `--daily` cuts each booking into times that are within that day's shifts and add up to the booking.
+- Hours that are added during a holiday or a leave are never blamed for a delay.
+- If a task "can't be finished", then no order of the tasks would give a schedule.
 
-Proved, of a refusal: if a task "can't be finished", then the project has no schedule, whatever order
-its tasks are placed in.
-
-Checked on every run, and not proved:
-- Every task gets placed.
-- A done task finished between when it was allowed to start and today.
+These are checked on every run, and not proved:
+- Every task gets its dates, and a done task finished between when it was allowed to start and today.
 - A begun task that isn't interruptible gets its person's first working minute from today. Given that,
   it's proved that they do nothing else until it's finished.
-- Urgent tasks are placed before all other work, apart from such a begun task. Given that, it's proved
+- Urgent tasks are booked before all other work, apart from such a begun task. Given that, it's proved
   that the other work is never why an urgent task waits for its person. It may still fill a gap that
   was already too short for the urgent task.
 
-Only tested:
-- Reading the file, including dates, weekdays and who gets which holidays, taking `left` for the
-  effort, and which progress is refused.
-- Which task is delayed: room, ties, giving way and the choice among the four orders.
-- Which tasks count as urgent, and which of them the summary names.
-- Whether a deadline is missed, the exit code, which task a refusal names, and that a project that
-  overbooking wouldn't finish is always told so.
-- Which tasks and milestones count as done, and so are left out of the chart, the delays and the chain.
-- The finish if people could be overbooked, and the totals of hours in the summary and in `--daily`.
-- Just which `on` days are named. Hours that are only moved are named if they put off the end of a
-  line on that day. On an earlier day of the line, they cost nothing and aren't named.
-- That each line looks for days off in the right person's calendar and dates, and which of several
-  overlapping absences it names.
-- Which waits are joined, the order of their tasks before the last, and that an entry stays short.
-- All that's printed: the words, days and times, the waits and names that the list of delays leaves out,
-  and the chart.
+These are only tested:
+- The file is read correctly, and bad input is refused.
+- The right task is delayed, and the best of the four orders is chosen.
+- The right tasks count as urgent, as done or as late, and the exit code and any refusal are right.
+- The totals of hours are right, and so is the finish if people could be overbooked.
+- The right `on` days are named, and the right absence where several overlap.
+- The list of delays stays short, and the report's words, dates and chart are right.
 
-On generated projects of up to 12 tasks, which may start at any minute, be replans and have urgent
-tasks, the order, the bookings, the summary, the table, the chart, the delays and every task's chain are
-compared with a minute-by-minute model. So are the choice between the two refusals for lack of time, and
-whether a prerequisite allows a task to be done or begun. Other refusals and the exit codes have fixed
-examples.
+Besides fixed examples, the tests generate projects of up to 12 tasks, and compare their reports with
+those of a slow, separate model that works a minute at a time.
 
-10,000 tasks take up to about two seconds, and tests hold random projects, and those that are crowded
-with appointments or days off, to four. Some times for 10,000 tasks:
+## Speed
+
+Most projects of 10,000 tasks take up to about two seconds, depending on the machine. Tests hold random
+projects, and those that are crowded with appointments or days off, to four. These are some times for
+10,000 tasks:
 
 | Project                                                      | Time  |
 |--------------------------------------------------------------|------:|
@@ -306,6 +321,13 @@ with appointments or days off, to four. Some times for 10,000 tasks:
 | One person, with 1,200 short `on` days                       | 1.3 s |
 | One person, with 4,000 separate days off                     | 2.0 s |
 
-At worst, time
-grows with the square of the number of tasks: 20,000 for 100 people take 2 s, and 80,000 for 400 take
-30 s. A replan takes no longer to level, and with half the tasks done it takes less than half the time.
+At worst, time grows with the square of the number of tasks: 20,000 for 100 people take 2 s, and 80,000
+for 400 take 30 s. A replan takes no longer to level, and with half the tasks done it takes less than
+half the time.
+
+## Working on it
+
+[NOTES.md](NOTES.md) has the rules that must always hold, and the finer ones that this page leaves out.
+To check a change, run `stet prove --thorough` and then `stet test --thorough --scripts`. Each module's
+tests are beside it in src/. The tests of the whole command are in src/cases/, by subject, and the
+scripts in test/ run the built program, mostly on large projects.

@@ -3,6 +3,8 @@
 import server/scenarios { CommandResult, run_command, start_command }
 import ./samples { file_of, short }
 
+const readme: [u8] = embed "../README.md"
+const first_plan: [u8] = embed "../examples/first.plan"
 const relaunch: [u8] = embed "../examples/relaunch.plan"
 const relaunch_report: [u8] = embed "../examples/relaunch.out"
 
@@ -26,6 +28,21 @@ const one_task = "start 2027-01-04;person ann;task a;who ann;effort 9h"
 
 pub fn refusal(message: Str) -> CommandResult {
   CommandResult { exit_code: 2, stderr: "level: {message}\n" }
+}
+
+// Returns text as README.md shows it: indented, and between blank lines.
+fn as_block(text: Str) -> Text {
+  lines = text.lines().map(line => if line.is_empty() { "" } else { "    {line}" })
+  "\n\n{lines.join("\n")}\n\n"
+}
+
+test "the README shows its first project, and the whole report, just as they are" with scenarios {
+  with_tool(() => {
+    result = run_command("", input: first_plan)
+    expect result.exit_code == 0
+    expect readme.contains(as_block(first_plan.utf8_lossy()))
+    expect readme.contains(as_block(result.stdout))
+  })
 }
 
 test "a project comes from a file or from standard input" with scenarios {
