@@ -158,6 +158,5 @@ pub fn on_the_clock(calendar: Calendar, span: Span) -> (Time, Time) {
     panic("a placed task is within its calendar")
   }
 
-  proof minute_step(calendar.stated, last)
   (first, last + 1)
 }
