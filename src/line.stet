@@ -86,8 +86,9 @@ fn find_date_or_time(words: [Text]) -> Text? {
     chars = word.char_list()
     if chars.any(c => unicode.is_letter(c)) { is_introduced = true }
     is_bare = not is_introduced and chars.any(c => c.is_digit())
-    is_joined = chars.split_where(c => unicode.is_letter(c)).any(part => count_numbers(part) > 1)
-    if is_bare or is_joined { return word }
+    has_two_numbers =
+      chars.split_where(c => unicode.is_letter(c)).any(part => count_numbers(part) > 1)
+    if is_bare or has_two_numbers { return word }
   }
 
   none
